@@ -84,3 +84,9 @@ pub fn is_ahead(a: Tally, b: Tally, rules: [Rule]) -> Bool {
   if a.best != b.best { return a.best > b.best }
   deciding_rule(a, b, rules) is some(rule) and a.count(rule) < b.count(rule)
 }
+
+pub fn is_level(a: Tally, b: Tally, rules: [Rule]) -> Bool {
+  claim result == is_equal(a, b, rules)
+
+  a.best == b.best and deciding_rule(a, b, rules) is none
+}

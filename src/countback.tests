@@ -1,6 +1,4 @@
-import ./helpers { card_of }
-
-fn tally_of(cells: Str) -> Tally { tally(card_of(cells)) else panic("it has a clearance") }
+import ./helpers { card_of, tally_of }
 
 test "a tally counts jumps and failures, and not passes" {
   expect tally_of("xo,-,x-,xo") == Tally { best: 2.15, jumps_at_best: 2, failures: 3, jumps: 5 }

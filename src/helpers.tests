@@ -1,4 +1,5 @@
 import ./cards { Card, Height, Mark, Outcome }
+import ./countback { Tally, tally }
 
 // Reads cells such as "xo,-,xxx". The bar starts at 2.00, and rises by 5 cm.
 pub fn marks_of(cells: Str) -> List<Mark> {
@@ -16,3 +17,5 @@ pub fn marks_of(cells: Str) -> List<Mark> {
 }
 
 pub fn card_of(cells: Str) -> Card { Card.new("Ada", marks_of(cells)) }
+
+pub fn tally_of(cells: Str) -> Tally { tally(card_of(cells)) else panic("it has a clearance") }
