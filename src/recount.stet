@@ -1,0 +1,34 @@
+// Ranks a sheet's cards again, and keeps each new place beside the old one.
+import ./cards { Card }
+import ./countback { Rule, Tally, tally, usual_rules }
+import ./ranking { Place }
+import ./sheet { Entry }
+
+// What the organizers supply.
+pub data Format { rules: List<Rule> = usual_rules, shares_first: Bool = false }
+
+pub data Standing { card: Card, tally: Tally, place: Place, old_score: Int, old_place: Int }
+
+// Both lists are in the order of the sheet.
+pub data Recount { standings: List<Standing>, no_marks: List<Card> }
+
+pub fn Recount.new(entries: [Entry], format: Format) -> Recount {
+  field = entries.filter_map(entry => tally(entry.card))
+  var standings = List<Standing>(), no_marks = List<Card>()
+  for entry in entries {
+    counted = tally(entry.card) else {
+      no_marks.push(entry.card)
+      continue
+    }
+
+    standings.push(Standing {
+      card: entry.card,
+      tally: counted,
+      place: ranking.place(counted, field, format.rules, format.shares_first),
+      old_score: entry.old_score,
+      old_place: entry.old_place else panic("the old module places everyone who cleared a height"),
+    })
+  }
+
+  Recount { standings, no_marks }
+}

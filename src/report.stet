@@ -1,0 +1,46 @@
+// Words a recount for people to read.
+import unicode { Align }
+import ./cards { Card, Height }
+import ./ranking { Place }
+import ./recount { Format, Recount, Standing }
+
+pub fn heading(format: Format) -> Text {
+  rules = format.rules.map(rule => "fewest {rule.counts}").join(", then ")
+  "Ties: {if format.rules.is_empty() { "not broken" } else { rules }}.\n"
+}
+
+pub fn results(recount: Recount) -> Text {
+  heights = heights_used(recount)
+  var rows = List<List<Text>>()
+  rows.push(
+    ["Place", "Athlete", "Best"] + heights.map(height => "{height}") + ["Old place", "Old number"]
+  )
+  for standing in recount.standings.sorted_by(each => each.place.number) {
+    var row: List<Text> = [place_text(standing.place), standing.card.name, "{standing.tally.best}"]
+    row += cells(standing.card, heights)
+    row += ["{standing.old_place}", "{standing.old_score}"]
+    row += notes(standing)
+    rows.push(row)
+  }
+
+  for card in recount.no_marks { rows.push(["", card.name, "NM"] + cells(card, heights)) }
+
+  unicode.format_table(rows, [Align.right])
+}
+
+fn heights_used(recount: Recount) -> List<Height> {
+  cards = recount.standings.map(standing => standing.card) + recount.no_marks
+  var heights = cards.flat_map(card => card.marks.map(mark => mark.height)).sorted()
+  heights.dedup()
+  heights
+}
+
+fn cells(card: Card, heights: [Height]) -> List<Text> { heights.map(height => card.cell(height)) }
+
+fn place_text(place: Place) -> Text {
+  if place.tie == :untied { "{place.number}" } else { "={place.number}" }
+}
+
+fn notes(standing: Standing) -> List<Text> {
+  if standing.place.tie == :jump_off { ["jump-off"] } else { [] }
+}
