@@ -2,7 +2,9 @@
 import cli
 import io
 import system
+import ./cards { Height }
 import ./countback { Rule, usual_rules }
+import ./cutoff { Cutoff, PlaceCount }
 import ./old_module { BadSheet }
 import ./recount { Format, Recount }
 import ./report
@@ -18,10 +20,15 @@ data FormatOptions {
   // in order, from at-best, failures and jumps, or none
   ties: TieRules = TieRules { rules: usual_rules },
   share_first: Bool,  // share first place, with no jump-off
+  standard: Height?,  // qualify everyone who clears this height
+  top: PlaceCount?,   // qualify the first N places, with everyone who shares the last
 }
 
 Options is cli.Cli { command as "COMMAND" }
-FormatOptions is cli.Cli { ties as "--ties RULE,..." }
+
+FormatOptions is cli.Cli {
+  ties as "--ties RULE,...", standard as "--standard METRES", top as "--top N"
+}
 
 data TieRules { rules: List<Rule> }
 
@@ -46,7 +53,11 @@ TieRules is FromText {
 }
 
 fn FormatOptions.format(self) -> Format {
-  Format { rules: @ties.rules, shares_first: @share_first }
+  Format {
+    rules: @ties.rules,
+    shares_first: @share_first,
+    cutoff: Cutoff { standard: @standard, top: @top },
+  }
 }
 
 fn recount_sheet(file: cli.FileOrDash, format: Format) {

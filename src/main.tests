@@ -54,3 +54,21 @@ test "a sheet on which nobody clears a height has no places" with scenarios {
     expect lines_of("recount wet.csv")[3..] == ["Ada NM xxx", "Bea NM"]
   })
 }
+
+test "qualifiers are marked Q for the height and q for their place" with scenarios {
+  with_tool(() => {
+    lines = lines_of("recount final.csv --standard 2.35 --top 3")
+    expect lines[1..3] == ["Q: cleared 2.35 or higher.", "q: placed in the top 3, ties included."]
+    expect lines.has("=1 Amara Diallo 2.35 o o o xo o xxx 1 23589995 Q")
+    expect lines.has("3 Chen Wei 2.32 o o xo o xxx 4 23289995 q")
+    expect lines.has("4 Dario Conti 2.32 xo xo o o r 3 23289997")
+  })
+}
+
+test "a cutoff that's out of range exits with 2" with scenarios {
+  with_tool(() => {
+    for option in ["--standard 228", "--standard 2.285", "--standard 0", "--top 0"] {
+      expect run_command("recount final.csv {option}").exit_code == 2
+    }
+  })
+}

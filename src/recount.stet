@@ -1,13 +1,28 @@
 // Ranks a sheet's cards again, and keeps each new place beside the old one.
 import ./cards { Card }
 import ./countback { Rule, Tally, tally, usual_rules }
+import ./cutoff { Cutoff, Qualification }
 import ./ranking { Place }
 import ./sheet { Entry }
 
 // What the organizers supply.
-pub data Format { rules: List<Rule> = usual_rules, shares_first: Bool = false }
+pub data Format {
+  rules: List<Rule> = usual_rules,
+  shares_first: Bool = false,
+  cutoff: Cutoff = Cutoff {},
+}
 
-pub data Standing { card: Card, tally: Tally, place: Place, old_score: Int, old_place: Int }
+// A qualification round has no winner to find.
+fn Format.has_jump_off(self) -> Bool { not @shares_first and not @cutoff.is_set() }
+
+pub data Standing {
+  card: Card,
+  tally: Tally,
+  place: Place,
+  qualification: Qualification,
+  old_score: Int,
+  old_place: Int,
+}
 
 // Both lists are in the order of the sheet.
 pub data Recount { standings: List<Standing>, no_marks: List<Card> }
@@ -21,10 +36,12 @@ pub fn Recount.new(entries: [Entry], format: Format) -> Recount {
       continue
     }
 
+    place = ranking.place(counted, field, format.rules, not format.has_jump_off())
     standings.push(Standing {
       card: entry.card,
       tally: counted,
-      place: ranking.place(counted, field, format.rules, format.shares_first),
+      place,
+      qualification: format.cutoff.judge(counted.best, place.number),
       old_score: entry.old_score,
       old_place: entry.old_place else panic("the old module places everyone who cleared a height"),
     })

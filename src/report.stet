@@ -6,7 +6,10 @@ import ./recount { Format, Recount, Standing }
 
 pub fn heading(format: Format) -> Text {
   rules = format.rules.map(rule => "fewest {rule.counts}").join(", then ")
-  "Ties: {if format.rules.is_empty() { "not broken" } else { rules }}.\n"
+  var text = "Ties: {if format.rules.is_empty() { "not broken" } else { rules }}.\n"
+  if format.cutoff.standard is some(height) { text.add("Q: cleared {height} or higher.\n") }
+  if format.cutoff.top is some(top) { text.add("q: placed in the top {top}, ties included.\n") }
+  text
 }
 
 pub fn results(recount: Recount) -> Text {
@@ -42,5 +45,9 @@ fn place_text(place: Place) -> Text {
 }
 
 fn notes(standing: Standing) -> List<Text> {
-  if standing.place.tie == :jump_off { ["jump-off"] } else { [] }
+  match standing.qualification {
+    :by_height => ["Q"]
+    :by_place => ["q"]
+    :out => if standing.place.tie == :jump_off { ["jump-off"] } else { [] }
+  }
 }
