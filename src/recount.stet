@@ -18,6 +18,7 @@ fn Format.has_jump_off(self) -> Bool { not @shares_first and not @cutoff.is_set(
 pub data Standing {
   card: Card,
   tally: Tally,
+  late_failures: Size,  // above the best height, so only the old module counts them
   place: Place,
   qualification: Qualification,
   old_score: Int,
@@ -40,6 +41,9 @@ pub fn Recount.new(entries: [Entry], format: Format) -> Recount {
     standings.push(Standing {
       card: entry.card,
       tally: counted,
+      late_failures: entry.card.marks.count(
+        mark => mark.outcome == :failed and mark.height > counted.best
+      ),
       place,
       qualification: format.cutoff.judge(counted.best, place.number),
       old_score: entry.old_score,

@@ -1,0 +1,96 @@
+// Finds the places that changed, and traces each to the rivals and the marks that changed it.
+import ./countback { Rule, Tally, is_ahead, is_level, usual_rules }
+import ./recount { Recount, Standing }
+
+// Where an athlete stands beside a rival.
+pub table Side | words: Str {
+  ahead        | "ahead of"
+  level        | "level with"
+  behind       | "behind"
+}
+
+// Why the old module put two athletes in an order that the recount doesn't.
+pub table Cause | words: Str {
+  late_failures | "failures above the best height"
+  sheet_order   | "ties left in the order of the sheet"
+  other_rules   | "tie rules that differ from the old ones"
+}
+
+// A rival whom the athlete no longer stands beside as before. `rival` is an index of the standings.
+pub data Shift { rival: Int, was: Side, now: Side, cause: Cause }
+
+// `athlete` is an index of the standings.
+pub data Change { athlete: Int, shifts: List<Shift> }
+
+// The old module gave everyone a place of their own, so a tie is a change even at the same number.
+pub fn has_changed(standing: Standing) -> Bool {
+  standing.place.number != standing.old_place or standing.place.tie != :untied
+}
+
+// Returns the changes in the order of the sheet.
+pub fn find(recount: Recount, rules: [Rule]) -> List<Change> {
+  var changes = List<Change>()
+  for athlete, standing in recount.standings {
+    if standing.old_place != expected_old_place(recount.standings, athlete) {
+      panic("the old module's places aren't the ones that the explanations describe")
+    }
+
+    if has_changed(standing) {
+      changes.push(Change { athlete, shifts: shifts(recount.standings, athlete, rules) })
+    }
+  }
+
+  changes
+}
+
+fn shifts(standings: [Standing], athlete: Int, rules: [Rule]) -> List<Shift> {
+  own = standings[athlete]
+  var found = List<Shift>()
+  for rival, other in standings {
+    if rival == athlete { continue }
+    was = old_side(standings, athlete, rival)
+    now = side(own.tally, other.tally, rules)
+    if was != now {
+      found.push(Shift { rival, was, now, cause: cause(own, other) })
+    }
+  }
+
+  found
+}
+
+fn side(own: Tally, other: Tally, rules: [Rule]) -> Side {
+  if is_level(own, other, rules) {
+    :level
+  } else if is_ahead(other, own, rules) {
+    :behind
+  } else {
+    :ahead
+  }
+}
+
+// The old number is the usual countback, but with every failure on the card.
+pub fn old_tally(standing: Standing) -> Tally {
+  Tally { ..standing.tally, failures: standing.tally.failures + standing.late_failures }
+}
+
+fn old_side(standings: [Standing], athlete: Int, rival: Int) -> Side {
+  by_number = side(old_tally(standings[athlete]), old_tally(standings[rival]), usual_rules)
+  if by_number != :level { by_number } else if rival < athlete { :behind } else { :ahead }
+}
+
+fn expected_old_place(standings: [Standing], athlete: Int) -> Int {
+  var place = 1
+  for rival in 0..standings.size {
+    if old_side(standings, athlete, rival) == :behind { place += 1 }
+  }
+
+  place
+}
+
+// Blames the late failures only if the old numbers would compare differently without them.
+fn cause(own: Standing, other: Standing) -> Cause {
+  with_them = side(old_tally(own), old_tally(other), usual_rules)
+  without_them = side(own.tally, other.tally, usual_rules)
+  if with_them != without_them { return :late_failures }
+  if with_them == :level { :sheet_order } else { :other_rules }
+}

@@ -1,0 +1,49 @@
+import ./recount { Format }
+import ./sheet
+
+// The athletes are numbered from 0, in the order of their cards.
+fn changes_of(cards: [Str], rules: [Rule] = usual_rules) -> List<Change> {
+  var text = "Athlete,2.00,2.05,2.10\n"
+  for at, cells in cards { text.add("{at},{cells}\n") }
+  find(Recount(sheet.read(text), Format { rules }), rules)
+}
+
+// The changes when the first two athletes are the only ones to move.
+fn pair(was: (Side, Side), now: (Side, Side), cause: Cause) -> List<Change> {
+  [
+    Change { athlete: 0, shifts: [Shift { rival: 1, was: was.0, now: now.0, cause }] },
+    Change { athlete: 1, shifts: [Shift { rival: 0, was: was.1, now: now.1, cause }] },
+  ]
+}
+
+test "nothing changes when the late failures made no difference" {
+  expect changes_of(["o,xxx", "xo,xxx", "xxo,r", "o,o,xxx", "xxx"]) == []
+}
+
+test "late failures that reversed two athletes" {
+  expect changes_of(["o,o,xxx", "xo,o,r"])
+    == pair((:behind, :ahead), (:ahead, :behind), :late_failures)
+}
+
+test "late failures that split two equals" {
+  expect changes_of(["o,r", "o,xxx"]) == pair((:ahead, :behind), (:level, :level), :late_failures)
+}
+
+test "late failures that made two numbers equal, which the sheet then put in the wrong order" {
+  expect changes_of(["xo,o,xxr", "o,o,xxx"])
+    == pair((:ahead, :behind), (:behind, :ahead), :late_failures)
+}
+
+test "late failures aren't blamed when both athletes had as many" {
+  expect changes_of(["o,xxx", "o,x-,xx"]) == pair((:ahead, :behind), (:level, :level), :sheet_order)
+}
+
+test "late failures aren't blamed for what the supplied rules changed" {
+  expect changes_of(["xxo,o,r", "o,xo,xxx"], [:failures])
+    == pair((:ahead, :behind), (:behind, :ahead), :other_rules)
+}
+
+test "an athlete who passes one rival and is passed by another keeps the place" {
+  changes = changes_of(["xxo,o,r", "xo,o,xxr", "o,o,xxx"])
+  expect changes.map(change => change.athlete) == [0, 2]
+}
