@@ -3,8 +3,10 @@ import cli
 import io
 import system
 import ./cards { Height }
+import ./changes
 import ./countback { Rule, usual_rules }
 import ./cutoff { Cutoff, PlaceCount }
+import ./explain
 import ./old_module { BadSheet }
 import ./recount { Format, Recount }
 import ./report
@@ -14,7 +16,8 @@ import ./sheet
 data Options { command: Command }
 
 type Command =
-  | recount(sheet: cli.FileOrDash, FormatOptions)  // rank a CSV sheet of cards
+  // rank a CSV sheet of cards, and explain what changed
+  | recount(sheet: cli.FileOrDash, FormatOptions)
 
 data FormatOptions {
   // in order, from at-best, failures and jumps, or none
@@ -71,7 +74,10 @@ fn recount_sheet(file: cli.FileOrDash, format: Format) {
 
   recounted = Recount(sheet.read(text), format)
   Console.print(report.heading(format))
-  Console.print(report.results(recounted).trim_end())
+  Console.print(report.results(recounted))
+  Console.print(
+    explain.changes_text(changes.find(recounted, format.rules), recounted, format).trim_end()
+  )
 }
 
 fn main() -> u8 {

@@ -40,7 +40,7 @@ fn heights_used(recount: Recount) -> List<Height> {
 
 fn cells(card: Card, heights: [Height]) -> List<Text> { heights.map(height => card.cell(height)) }
 
-fn place_text(place: Place) -> Text {
+pub fn place_text(place: Place) -> Text {
   if place.tie == :untied { "{place.number}" } else { "={place.number}" }
 }
 

@@ -1,0 +1,72 @@
+// Words the changed places. In each pair of numbers, the athlete's comes before the rival's.
+import ./changes { Change, Shift, old_tally }
+import ./countback { Rule, Tally, deciding_rule, usual_rules }
+import ./recount { Format, Recount, Standing }
+import ./report { place_text }
+
+pub fn changes_text(changes: [Change], recount: Recount, format: Format) -> Text {
+  if changes.is_empty() { return "No place changed.\n" }
+  by_place = changes.sorted_by(change => recount.standings[change.athlete].place.number)
+  by_place.map(change => change_text(change, recount, format)).join("\n")
+}
+
+fn change_text(change: Change, recount: Recount, format: Format) -> Text {
+  own = recount.standings[change.athlete]
+  var text = "{own.card.name}, {own.tally.best}: from {own.old_place} to {place_text(own.place)}"
+  text.add("{consequence(own, format)}\n")
+
+  // Rivals for whom the whole story is the same are named together.
+  var rivals = Map<(Text, Text), List<Text>>()
+  for shift in change.shifts {
+    other = recount.standings[shift.rival]
+    reasons = "    Old: {old_reason(own, other, shift)}\n    New: {new_reason(own.tally, other.tally, format.rules)}\n"
+    rivals.get_or_insert(("Was {shift.was.words}, now {shift.now.words}", reasons), [])
+      .push(other.card.name)
+  }
+
+  for (movement, reasons), names in rivals {
+    text.add("  {movement}: {names.join("; ")}\n{reasons}")
+  }
+
+  text
+}
+
+fn consequence(own: Standing, format: Format) -> Str {
+  if own.place.tie == :jump_off { return ", for a jump-off" }
+  was_out = format.cutoff.judge(own.tally.best, own.old_place) == :out
+  if was_out == (own.qualification == :out) { return "" }
+  if was_out { ", and now qualifies" } else { ", and no longer qualifies" }
+}
+
+fn old_reason(own: Standing, other: Standing, shift: Shift) -> Text {
+  mine = old_tally(own)
+  theirs = old_tally(other)
+  decided = match deciding_rule(mine, theirs, usual_rules) {
+    none => "{mine.failures} against {theirs.failures} in failures on the whole card, so the order of the sheet decided."
+    some(:failures) => "{mine.failures} against {theirs.failures} in failures on the whole card."
+    some(rule) => "{counts(mine, theirs, rule)}."
+  }
+
+  if shift.cause != :late_failures { return decided }
+  "{decided}\n         Of those, {late(own)} against {late(other)} were above {own.tally.best}, and shouldn't have mattered."
+}
+
+// Quotes the cells above the best height that have a failure, as in "3 (x- at 2.32, xx at 2.35)".
+fn late(standing: Standing) -> Text {
+  failures = standing.card.marks.filter(
+    mark => mark.outcome == :failed and mark.height > standing.tally.best
+  )
+  var cells = failures.map(mark => "{standing.card.cell(mark.height)} at {mark.height}")
+  cells.dedup()
+  if cells.is_empty() { "0" } else { "{failures.size} ({cells.join(", ")})" }
+}
+
+fn new_reason(own: Tally, other: Tally, rules: [Rule]) -> Text {
+  if deciding_rule(own, other, rules) is some(rule) { return "{counts(own, other, rule)}." }
+  if rules.is_empty() { return "the same height, and ties aren't broken." }
+  "equal in {rules.map(rule => "{rule.counts} ({own.count(rule)})").join(" and ")}."
+}
+
+fn counts(own: Tally, other: Tally, rule: Rule) -> Text {
+  "{own.count(rule)} against {other.count(rule)} in {rule.counts}"
+}
