@@ -7,6 +7,7 @@ import ./changes
 import ./countback { Rule, usual_rules }
 import ./cutoff { Cutoff, PlaceCount }
 import ./explain
+import ./generate { FieldSize }
 import ./old_module { BadSheet }
 import ./recount { Format, Recount }
 import ./report
@@ -18,6 +19,12 @@ data Options { command: Command }
 type Command =
   // rank a CSV sheet of cards, and explain what changed
   | recount(sheet: cli.FileOrDash, FormatOptions)
+  | generate(FieldOptions)  // print a made-up competition as a CSV sheet
+
+data FieldOptions {
+  seed: Int = 1,             // the same seed gives the same competition
+  athletes: FieldSize = 12,  // how many take part
+}
 
 data FormatOptions {
   // in order, from at-best, failures and jumps, or none
@@ -28,6 +35,8 @@ data FormatOptions {
 }
 
 Options is cli.Cli { command as "COMMAND" }
+
+FieldOptions is cli.Cli { seed as "--seed N", athletes as "--athletes N" }
 
 FormatOptions is cli.Cli {
   ties as "--ties RULE,...", standard as "--standard METRES", top as "--top N"
@@ -84,6 +93,7 @@ fn main() -> u8 {
   options = cli.read<Options>("highjump") catch e { return cli.report(e) }
   match options.command {
     :recount(file, supplied) => recount_sheet(file, supplied.format())
+    :generate(field) => Console.print(generate.competition(field.seed, field.athletes).trim_end())
   } catch e {
     return match e {
       BadSheet(bad) =>
