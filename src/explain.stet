@@ -33,9 +33,8 @@ fn change_text(change: Change, recount: Recount, format: Format) -> Text {
 
 fn consequence(own: Standing, format: Format) -> Str {
   if own.place.tie == :jump_off { return ", for a jump-off" }
-  was_out = format.cutoff.judge(own.tally.best, own.old_place) == :out
-  if was_out == (own.qualification == :out) { return "" }
-  if was_out { ", and now qualifies" } else { ", and no longer qualifies" }
+  if not own.crossed(format.cutoff) { return "" }
+  if own.qualification == :out { ", and no longer qualifies" } else { ", and now qualifies" }
 }
 
 fn old_reason(own: Standing, other: Standing, shift: Shift) -> Text {

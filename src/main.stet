@@ -3,7 +3,7 @@ import cli
 import io
 import system
 import ./cards { Height }
-import ./changes
+import ./changes { Change }
 import ./countback { Rule, usual_rules }
 import ./cutoff { Cutoff, PlaceCount }
 import ./explain
@@ -12,6 +12,7 @@ import ./old_module { BadSheet }
 import ./recount { Format, Recount }
 import ./report
 import ./sheet
+import ./totals { Totals }
 
 // Recounts high jump places from attempt cards, and compares them with the old module's.
 data Options { command: Command }
@@ -19,7 +20,17 @@ data Options { command: Command }
 type Command =
   // rank a CSV sheet of cards, and explain what changed
   | recount(sheet: cli.FileOrDash, FormatOptions)
-  | generate(FieldOptions)  // print a made-up competition as a CSV sheet
+  // print a made-up competition as a CSV sheet
+  | generate(FieldOptions)
+  // recount many made-up competitions, and explain and add up what changed
+  | compare(CompareOptions, FieldOptions, FormatOptions)
+
+type CompetitionCount = Int where it >= 1, "must be at least 1"
+
+data CompareOptions {
+  count: CompetitionCount = 10,  // how many competitions, with seeds that count up from --seed
+  totals_only: Bool,             // leave out the results and the explanations
+}
 
 data FieldOptions {
   seed: Int = 1,             // the same seed gives the same competition
@@ -35,6 +46,8 @@ data FormatOptions {
 }
 
 Options is cli.Cli { command as "COMMAND" }
+
+CompareOptions is cli.Cli { count as "--count N" }
 
 FieldOptions is cli.Cli { seed as "--seed N", athletes as "--athletes N" }
 
@@ -72,30 +85,56 @@ fn FormatOptions.format(self) -> Format {
   }
 }
 
+fn print_recount(recounted: Recount, changed: [Change], format: Format) {
+  Console.print(report.results(recounted))
+  Console.print(explain.changes_text(changed, recounted, format).trim_end())
+}
+
 fn recount_sheet(file: cli.FileOrDash, format: Format) {
   bytes = io.reader_or_stdin(file.path()).read_all()
-  text = bytes.utf8() else {
-    line = 1
-      + (bytes.split('\n').list().find_where(row => row.utf8() is none)
-        else panic("some line isn't UTF-8"))
-    fail BadSheet { line, message: "the text isn't UTF-8" }
+  recounted = Recount(sheet.read(sheet.decode(bytes)), format)
+  changed = changes.find(recounted, format.rules)
+  Console.print(report.heading(format))
+  print_recount(recounted, changed, format)
+}
+
+// The seeds are consecutive, so that `generate` can print any one of the competitions again.
+fn compare(options: CompareOptions, field: FieldOptions, format: Format) {
+  last_seed = field.seed.checked_add(options.count - 1)
+    else fail cli.invalid("highjump", "--seed is too large for that many competitions")
+
+  Console.print(report.heading(format))
+  var totals = Totals()
+  for seed in field.seed..=last_seed {
+    entries = sheet.read(generate.competition(seed, field.athletes)) catch e {
+      panic("a generated sheet was rejected: {e.message}")
+    }
+
+    recounted = Recount(entries, format)
+    changed = changes.find(recounted, format.rules)
+    totals.add(recounted, changed, format)
+    if options.totals_only or changed.is_empty() { continue }
+
+    Console.print("== Seed {seed} ==\n")
+    print_recount(recounted, changed, format)
+    Console.print("")
   }
 
-  recounted = Recount(sheet.read(text), format)
-  Console.print(report.heading(format))
-  Console.print(report.results(recounted))
-  Console.print(
-    explain.changes_text(changes.find(recounted, format.rules), recounted, format).trim_end()
-  )
+  Console.print(totals.text(format).trim_end())
+}
+
+fn run() {
+  match cli.read<Options>("highjump").command {
+    :recount(file, supplied) => recount_sheet(file, supplied.format())
+    :generate(field) => Console.print(generate.competition(field.seed, field.athletes).trim_end())
+    :compare(options, field, supplied) => compare(options, field, supplied.format())
+  }
 }
 
 fn main() -> u8 {
-  options = cli.read<Options>("highjump") catch e { return cli.report(e) }
-  match options.command {
-    :recount(file, supplied) => recount_sheet(file, supplied.format())
-    :generate(field) => Console.print(generate.competition(field.seed, field.athletes).trim_end())
-  } catch e {
+  run() catch e {
     return match e {
+      cli.Error(usage) => cli.report(usage)
       BadSheet(bad) =>
         io.report(1, "highjump: line {bad.line}: {system.unquoted_line(bad.message)}")
       io.Error(reason) => io.report(2, "highjump: {reason}")

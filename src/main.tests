@@ -72,3 +72,33 @@ test "a cutoff that's out of range exits with 2" with scenarios {
     }
   })
 }
+
+test "compare shows a competition just as generate and recount do" with scenarios {
+  with_tool(() => {
+    generated = run_command("generate --seed 2 --athletes 20").stdout
+    recounted = run_command("recount - --top 3", input: generated).stdout
+    (_, some(body)) = recounted.cut_text("\n\n") else panic("a blank line ends the heading")
+    expect body.contains("shouldn't have mattered")
+    expect run_command("compare --count 3 --athletes 20 --top 3").stdout
+      .contains("== Seed 2 ==\n\n{body}")
+  })
+}
+
+test "the totals agree with the explanations" with scenarios {
+  with_tool(() => {
+    lines = lines_of("compare --count 20 --top 6")
+    totals = lines_of("compare --count 20 --top 6 --totals-only")[3..]
+    crossings = lines.count(line => line.ends_with(" qualifies"))
+    expect lines.last_items(totals.size) == totals and totals[0] == "Competitions 20"
+    expect totals.has("with a changed place {lines.count(line => line.starts_with("== Seed"))}")
+    expect totals.has("changed {lines.count(line => line.contains(": from "))}")
+    expect crossings > 0 and totals.has("moved across the cutoff {crossings}")
+  })
+}
+
+test "the seeds can reach the largest number, but not pass it" with scenarios {
+  with_tool(() => {
+    expect run_command("compare --seed {Int.max_value()} --count 1").exit_code == 0
+    expect run_command("compare --seed {Int.max_value()} --count 2").exit_code == 2
+  })
+}

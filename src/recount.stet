@@ -25,6 +25,11 @@ pub data Standing {
   old_place: Int,
 }
 
+// Says whether the same cutoff, applied to the old place, would have gone the other way.
+pub fn Standing.crossed(self, cutoff: Cutoff) -> Bool {
+  cutoff.judge(@tally.best, @old_place) != @qualification
+}
+
 // Both lists are in the order of the sheet.
 pub data Recount { standings: List<Standing>, no_marks: List<Card> }
 

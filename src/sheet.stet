@@ -6,6 +6,13 @@ import ./old_module { BadSheet, OldModule }
 // A legal card, with what the old module made of it.
 pub data Entry { card: Card, old_score: Int, old_place: Int? }
 
+pub fn decode(bytes: [u8]) -> Str {
+  if bytes.utf8() is some(text) { return text }
+  lines = bytes.split('\n').list()
+  at = lines.find_where(line => line.utf8() is none) else panic("the fault is on some line")
+  fail BadSheet { line: at + 1, message: "the text isn't UTF-8" }
+}
+
 // One bad card rejects the whole sheet, since leaving it out could change everyone else's place.
 pub fn read(text: Str) -> List<Entry> {
   var entries = List<Entry>(), name_lines = Map<Text, Int>()
