@@ -28,7 +28,7 @@ pub fn has_changed(standing: Standing) -> Bool {
 }
 
 // Returns the changes in the order of the sheet.
-pub fn find(recount: Recount, rules: [Rule]) -> List<Change> {
+pub fn find(recount: Recount) -> List<Change> {
   var changes = List<Change>()
   for athlete, standing in recount.standings {
     if standing.old_place != expected_old_place(recount.standings, athlete) {
@@ -36,7 +36,10 @@ pub fn find(recount: Recount, rules: [Rule]) -> List<Change> {
     }
 
     if has_changed(standing) {
-      changes.push(Change { athlete, shifts: shifts(recount.standings, athlete, rules) })
+      changes.push(Change {
+        athlete,
+        shifts: shifts(recount.standings, athlete, recount.format.rules),
+      })
     }
   }
 

@@ -5,7 +5,7 @@ import ./sheet
 fn changes_of(cards: [Str], rules: [Rule] = usual_rules) -> List<Change> {
   var text = "Athlete,2.00,2.05,2.10\n"
   for at, cells in cards { text.add("{at},{cells}\n") }
-  find(Recount(sheet.read(text), Format { rules }), rules)
+  find(Recount(sheet.read(text), Format { rules }))
 }
 
 // The changes when the first two athletes are the only ones to move.

@@ -4,22 +4,22 @@ import ./countback { Rule, Tally, deciding_rule, usual_rules }
 import ./recount { Format, Recount, Standing }
 import ./report { place_text }
 
-pub fn changes_text(changes: [Change], recount: Recount, format: Format) -> Text {
+pub fn changes_text(changes: [Change], recount: Recount) -> Text {
   if changes.is_empty() { return "No place changed.\n" }
   by_place = changes.sorted_by(change => recount.standings[change.athlete].place.number)
-  by_place.map(change => change_text(change, recount, format)).join("\n")
+  by_place.map(change => change_text(change, recount)).join("\n")
 }
 
-fn change_text(change: Change, recount: Recount, format: Format) -> Text {
+fn change_text(change: Change, recount: Recount) -> Text {
   own = recount.standings[change.athlete]
   var text = "{own.card.name}, {own.tally.best}: from {own.old_place} to {place_text(own.place)}"
-  text.add("{consequence(own, format)}\n")
+  text.add("{consequence(own, recount.format)}\n")
 
   // Rivals for whom the whole story is the same are named together.
   var rivals = Map<(Text, Text), List<Text>>()
   for shift in change.shifts {
     other = recount.standings[shift.rival]
-    reasons = "    Old: {old_reason(own, other, shift)}\n    New: {new_reason(own.tally, other.tally, format.rules)}\n"
+    reasons = "    Old: {old_reason(own, other, shift)}\n    New: {new_reason(own.tally, other.tally, recount.format.rules)}\n"
     rivals.get_or_insert(("Was {shift.was.words}, now {shift.now.words}", reasons), [])
       .push(other.card.name)
   }

@@ -3,7 +3,7 @@ import ./sheet
 
 fn explained(cards: Str, format: Format = Format {}) -> List<Text> {
   recounted = Recount(sheet.read("Athlete,2.00,2.05,2.10,2.15\n{cards}"), format)
-  text = changes_text(changes.find(recounted, format.rules), recounted, format)
+  text = changes_text(changes.find(recounted), recounted)
   text.lines().map(line => "{line.trim()}")
 }
 

@@ -85,17 +85,17 @@ fn FormatOptions.format(self) -> Format {
   }
 }
 
-fn print_recount(recounted: Recount, changed: [Change], format: Format) {
+fn print_recount(recounted: Recount, changed: [Change]) {
   Console.print(report.results(recounted))
-  Console.print(explain.changes_text(changed, recounted, format).trim_end())
+  Console.print(explain.changes_text(changed, recounted).trim_end())
 }
 
 fn recount_sheet(file: cli.FileOrDash, format: Format) {
   bytes = io.reader_or_stdin(file.path()).read_all()
   recounted = Recount(sheet.read(sheet.decode(bytes)), format)
-  changed = changes.find(recounted, format.rules)
+  changed = changes.find(recounted)
   Console.print(report.heading(format))
-  print_recount(recounted, changed, format)
+  print_recount(recounted, changed)
 }
 
 // The seeds are consecutive, so that `generate` can print any one of the competitions again.
@@ -111,12 +111,12 @@ fn compare(options: CompareOptions, field: FieldOptions, format: Format) {
     }
 
     recounted = Recount(entries, format)
-    changed = changes.find(recounted, format.rules)
-    totals.add(recounted, changed, format)
+    changed = changes.find(recounted)
+    totals.add(recounted, changed)
     if options.totals_only or changed.is_empty() { continue }
 
     Console.print("== Seed {seed} ==\n")
-    print_recount(recounted, changed, format)
+    print_recount(recounted, changed)
     Console.print("")
   }
 

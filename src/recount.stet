@@ -1,6 +1,6 @@
 // Ranks a sheet's cards again, and keeps each new place beside the old one.
 import ./cards { Card }
-import ./countback { Rule, Tally, tally, usual_rules }
+import ./countback { Rule, Tally, is_ahead, is_equal, tally, usual_rules }
 import ./cutoff { Cutoff, Qualification }
 import ./ranking { Place }
 import ./sheet { Entry }
@@ -31,30 +31,62 @@ pub fn Standing.crossed(self, cutoff: Cutoff) -> Bool {
 }
 
 // Both lists are in the order of the sheet.
-pub data Recount { standings: List<Standing>, no_marks: List<Card> }
+pub type Recount {
+  pub readonly format: Format,
+  pub readonly standings: List<Standing>,
+  pub readonly no_marks: List<Card>,
+}
+  claim every card in @no_marks { tally(card) is none }
+  claim every standing in @standings { is_ranked(standing, tallies(@standings), @format) }
+
+pub spec fn tallies(standings: [Standing]) -> [Tally] { standings.map(standing => standing.tally) }
+
+// The place and the qualification come from the tallies and the format, and from nothing else.
+pub spec fn is_ranked(standing: Standing, field: [Tally], format: Format) -> Bool {
+  own = standing.tally
+  number = 1 + field.count(rival => is_ahead(rival, own, format.rules))
+  is_tied = field.count(rival => is_equal(rival, own, format.rules)) > 1
+  is_final = format.cutoff.standard is none and format.cutoff.top is none
+  tally(standing.card) == own
+    and standing.place.number == number
+    and (standing.place.tie != :untied) == is_tied
+    and (standing.place.tie == :jump_off)
+      == (is_tied and number == 1 and is_final and not format.shares_first)
+    and standing.qualification == format.cutoff.judge(own.best, standing.place.number)
+}
 
 pub fn Recount.new(entries: [Entry], format: Format) -> Recount {
-  field = entries.filter_map(entry => tally(entry.card))
-  var standings = List<Standing>(), no_marks = List<Card>()
-  for entry in entries {
-    counted = tally(entry.card) else {
-      no_marks.push(entry.card)
-      continue
+  claim result.format == format
+  claim result.standings.map(standing => standing.card)
+    == entries.filter(entry => tally(entry.card) is not none).map(entry => entry.card)
+
+  placed = entries.filter(entry => tally(entry.card) is not none)
+  field = placed.map(entry => tally(entry.card) else panic("it has a clearance"))
+  var standings = List<Standing>()
+  for at, entry in placed {
+    invariant standings.size == at
+    invariant every done, standing in standings {
+      standing.card == placed[done].card
+        and standing.tally == field[done]
+        and is_ranked(standing, field, format)
     }
 
-    place = ranking.place(counted, field, format.rules, not format.has_jump_off())
+    own = field[at]
+    place = ranking.place(own, field, format.rules, not format.has_jump_off())
     standings.push(Standing {
       card: entry.card,
-      tally: counted,
+      tally: own,
       late_failures: entry.card.marks.count(
-        mark => mark.outcome == :failed and mark.height > counted.best
+        mark => mark.outcome == :failed and mark.height > own.best
       ),
       place,
-      qualification: format.cutoff.judge(counted.best, place.number),
+      qualification: format.cutoff.judge(own.best, place.number),
       old_score: entry.old_score,
       old_place: entry.old_place else panic("the old module places everyone who cleared a height"),
     })
   }
 
-  Recount { standings, no_marks }
+  prove tallies(standings) == field
+  no_marks = entries.map(entry => entry.card).filter(card => tally(card) is none)
+  Recount { format, standings, no_marks }
 }

@@ -15,7 +15,7 @@ pub type Totals {
 
 pub fn Totals.new() -> Totals { Totals {} }
 
-pub fn Totals.add(edit self, recount: Recount, changes: [Change], format: Format) {
+pub fn Totals.add(edit self, recount: Recount, changes: [Change]) {
   @competitions += 1
   if not changes.is_empty() { @changed_competitions += 1 }
   @places += recount.standings.size
@@ -27,7 +27,9 @@ pub fn Totals.add(edit self, recount: Recount, changes: [Change], format: Format
   }
 
   if recount.standings.any(standing => standing.place.tie == :jump_off) { @jump_offs += 1 }
-  @changed_qualifications += recount.standings.count(standing => standing.crossed(format.cutoff))
+  @changed_qualifications += recount.standings.count(
+    standing => standing.crossed(recount.format.cutoff)
+  )
 }
 
 pub fn Totals.text(self, format: Format) -> Text {

@@ -4,7 +4,7 @@ test "totals count competitions, and each changed place once for each of its cau
   var totals = Totals()
   for cards in ["Ada,o,xxx\nBea,o,xxx\nCai,o,r\nDee,xo,xxx\nEve,xxx", "Ada,o,o\nBea,o,xxx"] {
     recounted = Recount(sheet.read("Athlete,2.00,2.05\n{cards}"), Format {})
-    totals.add(recounted, changes.find(recounted, Format {}.rules), Format {})
+    totals.add(recounted, changes.find(recounted))
   }
 
   expect totals == Totals {
