@@ -1,0 +1,150 @@
+// Checks whole recounts, through the Python module, on small fields that are full of ties.
+import ./cards { Height }
+import ./changes
+import ./countback { Rule }
+import ./cutoff { Cutoff, Qualification }
+import ./explain
+import ./ranking { Place }
+import ./recount { Format, Recount }
+import ./sheet
+
+// How an athlete can get past a height, as far as the failures carried to it allow.
+table Cell | text: Str {
+  first    | "o"
+  second   | "xo"
+  third    | "xxo"
+  skipped  | "-"
+  carried  | "x-"
+}
+
+// What follows the best height.
+table Finish | text: Str {
+  out        | "xxx"
+  out_higher | "x-,xx"
+  stopped    | "r"
+  one_try    | "xr"
+  two_tries  | "-,xxr"
+}
+
+type Misses = Int where 0 <= it <= 2
+type Top = Int where 1 <= it <= 6
+
+data Athlete { opening: Cell, goes_higher: Bool, misses_at_best: Misses, finish: Finish }
+
+// The cells up to and including the best height.
+fn Athlete.cells(self) -> List<Text> {
+  if not @goes_higher { return ["{"x".repeat(@misses_at_best)}o"] }
+  misses = if @opening == :carried { min(@misses_at_best, 1) } else { @misses_at_best }
+  [@opening.text, "{"x".repeat(misses)}o"]
+}
+
+fn sheet_of(field: [Athlete], has_finishes: Bool = true) -> Text {
+  var text = "Athlete,2.00,2.05,2.10,2.15\nno mark,xxx\n"
+  for at, athlete in field {
+    text.add(
+      "{at},{athlete.cells().join(",")},{if has_finishes { athlete.finish.text } else { "" }}\n"
+    )
+  }
+
+  text
+}
+
+// The model counts letters, never sees a finish, and calls none of the program's rules.
+fn sort_key(athlete: Athlete, rules: [Rule]) -> List<Int> {
+  cells = athlete.cells()
+  letters = cells.join("")
+  var key: List<Int> = [-cells.size]
+  for rule in rules {
+    key.push(match rule {
+      :jumps_at_best => cells[cells.size - 1].size
+      :failures => letters.count("x")
+      :jumps => letters.count("x") + letters.count("o")
+    })
+  }
+
+  key
+}
+
+test "places and qualifiers match a plain model" (
+  field: List<Athlete>,
+  rules: List<Rule>,
+  shares_first: Bool,
+  has_standard: Bool,
+  top: Top?,
+) {
+  standard: Height? = if has_standard { 2.05 } else { none }
+  format = Format { rules, shares_first, cutoff: Cutoff { standard, top } }
+  recounted = Recount(sheet.read(sheet_of(field)), format)
+  order = field.map(athlete => sort_key(athlete, rules)).sorted()
+  expect recounted.standings.size == field.size and recounted.no_marks.size == 1
+
+  for at, athlete in field {
+    key = sort_key(athlete, rules)
+    number = 1 + (order.find(key) else panic("it was sorted"))
+    needs_winner = number == 1 and not shares_first and not has_standard and top is none
+    expect recounted.standings[at].place == Place {
+      number,
+      tie: if order.count(other => other == key) == 1 {
+        :untied
+      } else if needs_winner {
+        :jump_off
+      } else {
+        :shared
+      },
+    }
+
+    qualification: Qualification = if has_standard and athlete.goes_higher {
+      :by_height
+    } else if top is some(wanted) and key <= order[min(wanted, order.size) - 1] {
+      :by_place
+    } else {
+      :out
+    }
+
+    expect recounted.standings[at].qualification == qualification
+  }
+
+  changed = changes.find(recounted)
+  expect explain.changes_text(changed, recounted).count(": from ") == changed.size
+}
+
+// The second opinion here is the old module's own, on the same cards with the finishes erased.
+test "late failures are blamed exactly when erasing them changes how the old numbers compare" (
+  field: List<Athlete>,
+  rules: List<Rule>,
+) {
+  recounted = Recount(sheet.read(sheet_of(field)), Format { rules })
+  erased = Recount(sheet.read(sheet_of(field, has_finishes: false)), Format { rules })
+  expect erased.standings.map(each => each.place) == recounted.standings.map(each => each.place)
+
+  for change in changes.find(recounted) {
+    for shift in change.shifts {
+      own = recounted.standings[change.athlete]
+      other = recounted.standings[shift.rival]
+      lead = (own.old_score - other.old_score).sign()
+      lead_without = (
+        erased.standings[change.athlete].old_score - erased.standings[shift.rival].old_score
+      ).sign()
+      expect (shift.cause == :late_failures) == (lead != lead_without)
+      expect (shift.cause == :sheet_order) == (lead == 0 and lead_without == 0)
+      expect (shift.was == :behind) == (other.old_place < own.old_place)
+      expect (shift.now == :behind) == (other.place.number < own.place.number)
+      expect (shift.now == :level) == (other.place.number == own.place.number)
+    }
+  }
+}
+
+// Changes one byte of a sheet, or cuts the sheet short there.
+test "a damaged sheet is recounted or rejected, and never crashes" (position: u8, new_byte: u8?) {
+  var bytes = copy "Athlete,2.00,2.05,2.1\r\n\"Lee, Ada\",xo,x-,xx\nBéa,xo,r\nCai,-,,xxx\n".bytes
+  at = Int(position) % bytes.size
+  if new_byte is some(byte) { bytes[at] = byte } else { bytes.truncate(at) }
+  entries = sheet.read(sheet.decode(bytes)) catch e {
+    expect 1 <= e.line <= 5
+    return
+  }
+
+  recounted = Recount(entries, Format {})
+  expect recounted.standings.size + recounted.no_marks.size == entries.size
+  _ = explain.changes_text(changes.find(recounted), recounted)
+}

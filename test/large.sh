@@ -1,0 +1,23 @@
+#!/bin/sh
+# Runs the built program on far more than a championship has.
+set -eu
+
+"$PROGRAM" generate --athletes 3000 > many.csv
+"$PROGRAM" recount many.csv --top 12 > out
+test "$(grep -cE '^ *(=?[0-9]+ |.* NM )' out)" = 3000
+
+# The fullest cards there can be: two failures at every height from 0.01 to 9.98.
+awk 'BEGIN {
+  for (cm = 1; cm <= 998; cm++) { heights = heights sprintf(",%.2f", cm / 100); cells = cells ",xxo" }
+  print "Athlete" heights ",9.99"
+  print "Ada" cells ",xxx"
+  print "Bea" cells ",r"
+}' > full.csv
+"$PROGRAM" recount full.csv > out
+grep -qx 'Ada, 9.98: from 2 to =1, for a jump-off' out
+grep -q 'Old: 1999 against 1996 in failures' out
+
+"$PROGRAM" compare --count 2000 --totals-only > out
+grep -qE '^Competitions +2,000$' out
+grep -qE 'by failures above the best height +[1-9]' out
+grep -qE 'by tie rules that differ from the old ones +0$' out
