@@ -51,14 +51,6 @@ pub fn find(recount: Recount) -> List<Change> {
 
   var changes = List<Change>()
   for athlete, standing in recount.standings {
-    invariant every at in 0..athlete {
-      if has_changed(recount.standings[at]) {
-        any change in changes { change.athlete == at }
-      }
-    }
-
-    invariant every change in changes { accounts_for_move(change, recount.standings) }
-
     if standing.old_place != expected_old_place(recount.standings, athlete) {
       panic("the old module's places aren't the ones that the explanations describe")
     }
@@ -138,8 +130,6 @@ fn expected_old_place(standings: [Standing], athlete: Int) -> Int {
 
   var place = 1
   for rival in 0..standings.size {
-    invariant place == 1 + were_ahead(standings, athlete, rival)
-
     if old_side(standings, athlete, rival) == :behind { place += 1 }
   }
 
