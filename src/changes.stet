@@ -23,7 +23,10 @@ pub data Shift { rival: Int, was: Side, now: Side, cause: Cause }
 pub data Change { athlete: Int, shifts: List<Shift> }
 
 // The old module gave everyone a place of their own, so a tie is a change even at the same number.
-pub fn has_changed(standing: Standing) -> Bool {
+fn has_changed(standing: Standing) -> Bool {
+  claim result
+    == not (standing.place.number == standing.old_place and standing.place.tie == :untied)
+
   standing.place.number != standing.old_place or standing.place.tie != :untied
 }
 
