@@ -21,3 +21,18 @@
 5. A cutoff never splits athletes who are equal, and never takes one over another who placed better.
 6. Every changed place is explained from the cards, and the explanation accounts for the whole move.
 7. Every generated competition is valid.
+
+## Other rules that a user would notice
+- One bad card rejects the whole sheet. The first fault found is reported, with its line.
+- A card may stop short of three failures with no `r`. The athlete is taken to have stopped.
+- Failures carry over a blank cell just as over a pass, so `x` means the same as `x-`.
+- A height has one digit of metres and up to two decimals, so one typed in centimetres is rejected.
+- Marks may be in either case, and a pass may be any dash. Blank rows are ignored.
+- A sheet needs a height and a card. Names have to differ by more than case, and have no control
+  characters.
+- Going from 5 to =5 counts as a changed place. An athlete who passes one rival and is passed by
+  another, and so ends alone in the same place, isn't listed.
+- Failures above the best height are blamed only if two old numbers would compare differently without
+  them. In the totals, a place that changed for two causes is counted under both.
+- The old module has no cutoffs, so "now qualifies" compares with the same cutoff on the old places.
+- Athletes who share a place are listed in the order of the sheet.
