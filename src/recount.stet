@@ -1,5 +1,5 @@
 // Ranks a sheet's cards again, and keeps each new place beside the old one.
-import ./cards { Card }
+import ./cards { Card, Height, Mark }
 import ./countback { Rule, Tally, is_ahead, is_equal, tally, usual_rules }
 import ./cutoff { Cutoff, Qualification }
 import ./ranking { Place }
@@ -38,6 +38,7 @@ pub type Recount {
 }
   claim every card in @no_marks { tally(card) is none }
   claim every standing in @standings { is_ranked(standing, tallies(@standings), @format) }
+  claim every standing in @standings { splits_failures(standing) }
 
 pub spec fn tallies(standings: [Standing]) -> [Tally] { standings.map(standing => standing.tally) }
 
@@ -55,10 +56,29 @@ pub spec fn is_ranked(standing: Standing, field: [Tally], format: Format) -> Boo
     and standing.qualification == format.cutoff.judge(own.best, standing.place.number)
 }
 
+// The late failures are those above the best height, and every other failure is in the tally.
+pub spec fn splits_failures(standing: Standing) -> Bool {
+  marks = standing.card.marks
+  standing.late_failures
+      == marks.count(mark => mark.outcome == :failed and mark.height > standing.tally.best)
+    and standing.tally.failures + standing.late_failures
+      == marks.count(mark => mark.outcome == :failed)
+}
+
 pub fn Recount.new(entries: [Entry], format: Format) -> Recount {
   claim result.format == format
   claim result.standings.map(standing => standing.card)
     == entries.filter(entry => tally(entry.card) is not none).map(entry => entry.card)
+  claim result.no_marks == entries.map(entry => entry.card).filter(card => tally(card) is none)
+
+  // Nobody is lost or listed twice.
+  claim result.standings.size + result.no_marks.size == entries.size
+
+  // Each athlete keeps the old module's own number and place.
+  claim every at, entry in entries.filter(entry => tally(entry.card) is not none) {
+    result.standings[at].old_score == entry.old_score
+      and entry.old_place == result.standings[at].old_place
+  }
 
   placed = entries.filter(entry => tally(entry.card) is not none)
   field = placed.map(entry => tally(entry.card) else panic("it has a clearance"))
@@ -68,11 +88,15 @@ pub fn Recount.new(entries: [Entry], format: Format) -> Recount {
     invariant every done, standing in standings {
       standing.card == placed[done].card
         and standing.tally == field[done]
+        and standing.old_score == placed[done].old_score
+        and placed[done].old_place == standing.old_place
         and is_ranked(standing, field, format)
+        and splits_failures(standing)
     }
 
     own = field[at]
     place = ranking.place(own, field, format.rules, not format.has_jump_off())
+    proof failures_split_at(entry.card.marks, own.best)
     standings.push(Standing {
       card: entry.card,
       tally: own,
@@ -88,5 +112,18 @@ pub fn Recount.new(entries: [Entry], format: Format) -> Recount {
 
   prove tallies(standings) == field
   no_marks = entries.map(entry => entry.card).filter(card => tally(card) is none)
+  proof each_entry_is_listed_once(entries)
   Recount { format, standings, no_marks }
+}
+
+proof fn failures_split_at(marks: [Mark], height: Height) {
+  claim marks.count(mark => mark.outcome == :failed and mark.height <= height)
+      + marks.count(mark => mark.outcome == :failed and mark.height > height)
+    == marks.count(mark => mark.outcome == :failed)
+}
+
+proof fn each_entry_is_listed_once(entries: [Entry]) {
+  claim entries.filter(entry => tally(entry.card) is not none).size
+      + entries.map(entry => entry.card).filter(card => tally(card) is none).size
+    == entries.size
 }

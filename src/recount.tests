@@ -40,3 +40,12 @@ test "a qualification round has no jump-off" {
   expect Recount(entries, Format {}).standings[0].place.tie == Tie.jump_off
   expect Recount(entries, Format { cutoff }).standings[0].place.tie == Tie.shared
 }
+
+test "old results stay with their athletes, wherever those with no clearance are on the sheet" {
+  cards = "Ada,xxx\nBea,xo,x-,xo,xxx\nCai\nDee,o,o,o,xr\nEve,-,xr\n"
+  recounted = Recount(sheet.read("Athlete,2.00,2.05,2.10,2.15\n{cards}"), Format {})
+  expect recounted.no_marks.map(card => card.name) == ["Ada", "Cai", "Eve"]
+  expect recounted.standings.map(each => each.card.name) == ["Bea", "Dee"]
+  expect recounted.standings.map(each => (each.late_failures, each.old_score, each.old_place))
+    == [(3, 210_7_9993, 2), (1, 210_8_9998, 1)]
+}
