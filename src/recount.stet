@@ -127,3 +127,42 @@ proof fn each_entry_is_listed_once(entries: [Entry]) {
       + entries.map(entry => entry.card).filter(card => tally(card) is none).size
     == entries.size
 }
+
+// What any two athletes can rely on, in the recount that's printed.
+pub proof fn rivals_are_treated_fairly(recount: Recount, a: Standing, b: Standing) {
+  require recount.standings.has(a), recount.standings.has(b)
+
+  spec rules = recount.format.rules
+  claim if a.tally.best > b.tally.best { a.place.number < b.place.number }
+  claim (a.place.number < b.place.number) == is_ahead(a.tally, b.tally, rules)
+  claim (a.place.number == b.place.number) == is_equal(a.tally, b.tally, rules)
+  claim if a.place.number == b.place.number {
+    a.place == b.place and a.qualification == b.qualification
+  }
+
+  claim if a.place.number < b.place.number and a.qualification == :out { b.qualification == :out }
+
+  ranking.places_follow_the_rules(a.tally, b.tally, tallies(recount.standings), rules, false)
+}
+
+// Whatever everyone does above their best heights, the places and the qualifiers are the same.
+pub proof fn late_marks_change_nothing(a: Recount, b: Recount) {
+  require a.format == b.format, a.standings.size == b.standings.size
+  require every at, own in a.standings { is_same_up_to_best(own, b.standings[at]) }
+  claim every at, own in a.standings {
+    own.place == b.standings[at].place and own.qualification == b.standings[at].qualification
+  }
+
+  prove every at, own in a.standings { own.tally == b.standings[at].tally } by {
+    countback.failures_above_best_are_ignored(own.card, b.standings[at].card, own.tally.best)
+  }
+
+  prove tallies(a.standings) == tallies(b.standings)
+}
+
+spec fn is_same_up_to_best(a: Standing, b: Standing) -> Bool {
+  best = a.tally.best
+  b.tally.best == best
+    and a.card.marks.filter(mark => mark.height <= best)
+      == b.card.marks.filter(mark => mark.height <= best)
+}
