@@ -139,8 +139,21 @@ fn expected_old_place(standings: [Standing], athlete: Int) -> Int {
   place
 }
 
-// Blames the late failures only if the old numbers would compare differently without them.
+// Failures only enter the old comparison between athletes who are level on height and on jumps at
+// it.
+spec fn is_cause(cause: Cause, own: Standing, other: Standing) -> Bool {
+  came_to_failures =
+    own.tally.best == other.tally.best and own.tally.jumps_at_best == other.tally.jumps_at_best
+  fair_gap = own.tally.failures - other.tally.failures
+  old_gap = fair_gap + own.late_failures - other.late_failures
+  compare_alike = (fair_gap < 0) == (old_gap < 0) and (fair_gap > 0) == (old_gap > 0)
+  (cause == :late_failures) == (came_to_failures and not compare_alike)
+    and (cause == :sheet_order) == (came_to_failures and fair_gap == 0 and old_gap == 0)
+}
+
+// Blames the late failures exactly when the old numbers would compare differently without them.
 fn cause(own: Standing, other: Standing) -> Cause {
+  claim is_cause(result, own, other)
   claim if result == :late_failures {
     own.tally.best == other.tally.best
       and own.tally.jumps_at_best == other.tally.jumps_at_best
