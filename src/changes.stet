@@ -1,6 +1,6 @@
 // Finds the places that changed, and traces each to the rivals and the marks that changed it.
 import ./countback { Rule, Tally, is_ahead, is_equal, is_level, usual_rules }
-import ./recount { Recount, Standing, tallies }
+import ./recount { Recount, Standing, rivals_are_treated_fairly, tallies }
 
 // Where an athlete stands beside a rival.
 pub table Side | words: Str {
@@ -42,45 +42,67 @@ spec fn accounts_for_move(change: Change, standings: [Standing]) -> Bool {
     and own.place.number == own.old_place + places_lost(change.shifts)
 }
 
+spec fn side_by_place(own: Int, other: Int) -> Side {
+  if own < other { :ahead } else if own == other { :level } else { :behind }
+}
+
+// Says whether the new places put two athletes in another order than the old places did.
+spec fn has_shifted(own: Standing, other: Standing) -> Bool {
+  side_by_place(own.old_place, other.old_place)
+    != side_by_place(own.place.number, other.place.number)
+}
+
+spec fn is_true_shift(shift: Shift, own: Standing, standings: [Standing]) -> Bool {
+  standings.get(shift.rival) is some(other)
+    and shift.was == side_by_place(own.old_place, other.old_place)
+    and shift.now == side_by_place(own.place.number, other.place.number)
+    and is_cause(shift.cause, own, other)
+}
+
+// Each rival who shifted is named once, in the order of the sheet, and nobody else is.
+spec fn names_the_rivals(change: Change, standings: [Standing]) -> Bool {
+  standings.get(change.athlete) is some(own)
+    and change.shifts.map(shift => shift.rival)
+      == range_list(0, standings.size).filter(rival => has_shifted(own, standings[rival]))
+    and every shift in change.shifts { is_true_shift(shift, own, standings) }
+}
+
 // Returns the changes in the order of the sheet.
 pub fn find(recount: Recount) -> List<Change> {
-  claim every at, standing in recount.standings {
-    if has_changed(standing) {
-      any change in result { change.athlete == at }
-    }
-  }
+  spec standings = recount.standings
+  claim result.map(change => change.athlete)
+    == range_list(0, standings.size).filter(at => has_changed(standings[at]))
+  claim every change in result { names_the_rivals(change, standings) }
+  claim every change in result { accounts_for_move(change, standings) }
+  claim has_old_places(standings)  // It panics otherwise.
 
-  claim every change in result { accounts_for_move(change, recount.standings) }
-
+  check_old_places(recount.standings)
   var changes = List<Change>()
   for athlete, standing in recount.standings {
-    if standing.old_place != expected_old_place(recount.standings, athlete) {
-      panic("the old module's places aren't the ones that the explanations describe")
-    }
-
     if has_changed(standing) {
-      changes.push(Change {
-        athlete,
-        shifts: shifts(recount.standings, athlete, recount.format.rules),
-      })
+      changes.push(Change { athlete, shifts: shifts(recount, athlete) })
     }
   }
 
   changes
 }
 
-fn shifts(standings: [Standing], athlete: Int, rules: [Rule]) -> List<Shift> {
-  require 0 <= athlete < standings.size
-  claim places_lost(result)
-    == tallies(standings).count(rival => is_ahead(rival, standings[athlete].tally, rules))
-      - were_ahead(standings, athlete, standings.size)
-  claim if tallies(standings).count(rival => is_equal(rival, standings[athlete].tally, rules)) > 1 {
-    not result.is_empty()
-  }
+fn shifts(recount: Recount, athlete: Int) -> List<Shift> {
+  require 0 <= athlete < recount.standings.size
+  proved require has_old_places(recount.standings)
+  claim names_the_rivals(Change { athlete, shifts: result }, recount.standings)
+  claim recount.standings[athlete].place.number
+    == recount.standings[athlete].old_place + places_lost(result)
+  claim if recount.standings[athlete].place.tie != :untied { not result.is_empty() }
 
+  standings = recount.standings
+  rules = recount.format.rules
   own = standings[athlete]
   var found = List<Shift>()
   for rival, other in standings {
+    invariant found.map(shift => shift.rival)
+      == range_list(0, rival).filter(each => has_shifted(own, standings[each]))
+    invariant every shift in found { is_true_shift(shift, own, standings) }
     invariant places_lost(found)
       == tallies(standings)[..rival].count(each => is_ahead(each, own.tally, rules))
         - were_ahead(standings, athlete, rival)
@@ -92,6 +114,15 @@ fn shifts(standings: [Standing], athlete: Int, rules: [Rule]) -> List<Shift> {
     if rival == athlete { continue }
     was = old_side(standings, athlete, rival)
     now = side(own.tally, other.tally, rules)
+    prove was == side_by_place(own.old_place, other.old_place) by {
+      old_places_follow_the_old_order(standings, athlete, rival)
+      old_places_follow_the_old_order(standings, rival, athlete)
+    }
+
+    prove now == side_by_place(own.place.number, other.place.number) by {
+      rivals_are_treated_fairly(recount, other, own)
+    }
+
     if was != now {
       found.push(Shift { rival, was, now, cause: cause(own, other) })
     }
@@ -115,16 +146,46 @@ pub fn old_tally(standing: Standing) -> Tally {
   Tally { ..standing.tally, failures: standing.tally.failures + standing.late_failures }
 }
 
+// The old order: the higher packed number, and then the earlier row of the sheet.
+spec fn was_ahead(standings: [Standing], a: Int, b: Int) -> Bool {
+  first = standings.get(a) else return false
+  second = standings.get(b) else return false
+  if first.tally.best != second.tally.best { return first.tally.best > second.tally.best }
+  if first.tally.jumps_at_best != second.tally.jumps_at_best {
+    return first.tally.jumps_at_best < second.tally.jumps_at_best
+  }
+
+  gap = first.tally.failures + first.late_failures - second.tally.failures - second.late_failures
+  if gap != 0 { gap < 0 } else { a < b }
+}
+
 fn old_side(standings: [Standing], athlete: Int, rival: Int) -> Side {
+  claim result == if was_ahead(standings, rival, athlete) { Side.behind } else { Side.ahead }
+
   by_number = side(old_tally(standings[athlete]), old_tally(standings[rival]), usual_rules)
   if by_number != :level { by_number } else if rival < athlete { :behind } else { :ahead }
 }
 
 // How many of the sheet's first athletes were ahead of this one in the old order.
 spec fn were_ahead(standings: [Standing], athlete: Int, first: Int) -> Int {
-  if not (0 <= athlete < standings.size and 0 < first <= standings.size) { return 0 }
-  were_ahead(standings, athlete, first - 1)
-    + Int(old_side(standings, athlete, first - 1) == :behind)
+  range_list(0, first).count(rival => was_ahead(standings, rival, athlete))
+}
+
+spec fn has_old_places(standings: [Standing]) -> Bool {
+  every at, standing in standings {
+    standing.old_place == 1 + were_ahead(standings, at, standings.size)
+  }
+}
+
+// The old places come from Python, so they can only be checked, and not proved.
+fn check_old_places(standings: [Standing]) {
+  claim has_old_places(standings)
+
+  for athlete, standing in standings {
+    if standing.old_place != expected_old_place(standings, athlete) {
+      panic("the old module's places aren't the ones that the explanations describe")
+    }
+  }
 }
 
 fn expected_old_place(standings: [Standing], athlete: Int) -> Int {
@@ -137,6 +198,11 @@ fn expected_old_place(standings: [Standing], athlete: Int) -> Int {
   }
 
   place
+}
+
+proof fn old_places_follow_the_old_order(standings: [Standing], a: Int, b: Int) {
+  require has_old_places(standings), 0 <= a < standings.size, 0 <= b < standings.size
+  claim if was_ahead(standings, a, b) { standings[a].old_place < standings[b].old_place }
 }
 
 // Failures only enter the old comparison between athletes who are level on height and on jumps at
@@ -164,4 +230,25 @@ fn cause(own: Standing, other: Standing) -> Cause {
   without_them = side(own.tally, other.tally, usual_rules)
   if with_them != without_them { return :late_failures }
   if with_them == :level { :sheet_order } else { :other_rules }
+}
+
+// What an athlete who reads an explanation can rely on.
+pub proof fn blame_is_fair(recount: Recount, own: Standing, shift: Shift) {
+  require has_old_places(recount.standings), recount.standings.has(own)
+  require is_true_shift(shift, own, recount.standings), shift.was != shift.now
+
+  // Nobody changes order with an athlete who cleared another height.
+  claim recount.standings[shift.rival].tally.best == own.tally.best
+
+  // Under the usual rules, only the old module's two faults are blamed, and whenever the recount
+  // turns two athletes around, it says that late failures had them the wrong way.
+  claim if recount.format.rules == usual_rules {
+    shift.cause != :other_rules and (shift.now == :level or shift.cause == :late_failures)
+  }
+
+  spec athlete = recount.standings.find(own) else 0
+  old_places_follow_the_old_order(recount.standings, athlete, shift.rival)
+  old_places_follow_the_old_order(recount.standings, shift.rival, athlete)
+  rivals_are_treated_fairly(recount, own, recount.standings[shift.rival])
+  rivals_are_treated_fairly(recount, recount.standings[shift.rival], own)
 }

@@ -1,3 +1,5 @@
+import sim
+import tasks
 import ./recount { Format }
 import ./sheet
 
@@ -46,4 +48,13 @@ test "late failures aren't blamed for what the supplied rules changed" {
 test "an athlete who passes one rival and is passed by another keeps the place" {
   changes = changes_of(["xxo,o,r", "xo,o,xxr", "o,o,xxx"])
   expect changes.map(change => change.athlete) == [0, 2]
+}
+
+test "old places that don't follow from the old numbers are never explained" {
+  var entries = sheet.read("Athlete,2.00,2.05\nAda,o,xxx\nBea,o,xxx\nCai,xo,xxx\n")
+  places = each([2, 1, 3], [1, 1, 3], [1, 3, 2], [1, 2, 4])
+  for at, edit entry in entries { entry.old_place = places[at] }
+  recounted = Recount(entries, Format {})
+  sim.allow_panics(1)
+  expect tasks.isolated(() => find(recounted)) fails tasks.StopReport { .. }
 }
