@@ -91,6 +91,12 @@ fn print_recount(recounted: Recount, changed: [Change]) {
 }
 
 fn recount_sheet(file: cli.FileOrDash, format: Format) {
+  claim before Console.print(_) { sheet.read returned _ }
+  claim before print_recount(shown, explained) {
+    (any sheet.read(_) returned entries { shown == Recount(entries, format) })
+      and explained == changes.find(shown)
+  }
+
   bytes = io.reader_or_stdin(file.path()).read_all()
   recounted = Recount(sheet.read(sheet.decode(bytes)), format)
   changed = changes.find(recounted)
@@ -132,6 +138,8 @@ fn run() {
 }
 
 fn main() -> u8 {
+  claim if sheet.read failed _ { result == 1 }
+
   run() catch e {
     return match e {
       cli.Error(usage) => cli.report(usage)

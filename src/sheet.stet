@@ -1,7 +1,7 @@
 // Reads a sheet of cards through the old module, and rejects what that lets through.
 import unicode
-import ./cards { Card }
-import ./old_module { BadSheet, OldModule }
+import ./cards { Card, is_legal }
+import ./old_module { BadSheet, OldModule, OldResult }
 
 // A legal card, with what the old module made of it.
 pub data Entry { card: Card, old_score: Int, old_place: Int? }
@@ -13,21 +13,55 @@ pub fn decode(bytes: [u8]) -> Str {
   fail BadSheet { line: at + 1, message: "the text isn't UTF-8" }
 }
 
+spec fn is_acceptable(found: [OldResult]) -> Bool {
+  every at, each in found {
+    is_legal(each.marks)
+      and not each.name.chars.any(char => char.is_unsafe_to_print())
+      and every earlier in 0..at {
+        unicode.name_key(found[earlier].name) != unicode.name_key(each.name)
+      }
+  }
+}
+
+spec fn is_copy(entries: [Entry], found: [OldResult]) -> Bool {
+  entries.size == found.size and every at, entry in entries {
+    entry.card.name == found[at].name
+      and entry.card.marks == found[at].marks
+      and entry.old_score == found[at].score
+      and entry.old_place == found[at].place
+  }
+}
+
 // One bad card rejects the whole sheet, since leaving it out could change everyone else's place.
 pub fn read(text: Str) -> List<Entry> {
+  claim before OldModule.results(sheet) { sheet == text }
+  claim OldModule.results.calls.size == 1
+  claim if OldModule.results failed _ { fails }
+  claim every OldModule.results(_) returned found {
+    succeeds == is_acceptable(found) and if succeeds { is_copy(result, found) }
+  }
+
+  results = OldModule.results(text)
   var entries = List<Entry>(), name_lines = Map<Text, Int>()
-  for found in OldModule.results(text) {
+  for at, found in results {
+    invariant is_acceptable(results[..at]) and is_copy(entries, results[..at])
+    invariant every done in 0..at { name_lines.has(unicode.name_key(results[done].name)) }
+    invariant every key, _ in name_lines {
+      any done in 0..at { unicode.name_key(results[done].name) == key }
+    }
+
     line = found.line
     if found.name.chars.any(char => char.is_unsafe_to_print()) {
       fail BadSheet { line, message: "the name has a control character" }
     }
 
     // Explanations refer to athletes by name.
-    first_line = name_lines.get_or_insert(unicode.name_key(found.name), line)
-    if first_line != line {
+    key = unicode.name_key(found.name)
+    if name_lines.get(key) is some(first_line) {
       fail BadSheet { line, message: "{found.name} already has a card on line {first_line}" }
     }
 
+    name_lines[key] = line
     card = Card.new(found.name, found.marks) catch e {
       fail BadSheet { line, message: "{found.name}'s card {e.breach.message}, at {e.height}" }
     }

@@ -40,3 +40,44 @@ test "a name can't forge a line of the report, or move the cursor" {
     message: "the name has a control character",
   }
 }
+
+// The rule as a judge would put it, on the letters alone.
+fn continues_after_three_failures(cells: Str) -> Bool {
+  var failures = 0
+  for letter in cells.replace(",", "").chars {
+    if failures == 3 { return true }
+    if letter == 'x' { failures += 1 }
+    if letter == 'o' { failures = 0 }
+  }
+
+  false
+}
+
+test "of all cards over three heights, just those that continue after three failures are rejected" {
+  usual = ["", "-", "o", "xo", "xxo", "x", "xx", "xxx", "x-", "xx-"]
+  for first in usual {
+    for second in usual {
+      for last in usual[..] + ["r", "xr", "xxr", "or", "xxxo", "xxxx"] {
+        cells = "{first},{second},{last}"
+        text = "A,2.00,2.05,2.10\nAda,{cells}"
+        if continues_after_three_failures(cells) {
+          expect read(text) fails BadSheet { line: 2, .. }
+        } else {
+          expect read(text).map(entry => entry.card.marks) == [marks_of(cells)]
+        }
+      }
+    }
+  }
+}
+
+test "one illegal card rejects the sheet wherever it is, even if it has no clearance" {
+  at = each(0..=2)
+  var rows: List<Text> = ["Ada,o,xxx", "Bea,xxx"]
+  rows.insert(at, "Cai,{each("xxx,o", "xx,xx", "r,o", "ox")}")
+  _ = read("A,2.00,2.05\n{rows.join("\n")}") catch e {
+    expect e.line == at + 2 and e.message.starts_with("Cai's card ")
+    return
+  }
+
+  panic("the sheet was accepted")
+}
