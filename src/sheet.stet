@@ -8,7 +8,10 @@ pub data Entry { card: Card, old_score: Int, old_place: Int? }
 
 pub fn decode(bytes: [u8]) -> Str {
   if bytes.utf8() is some(text) { return text }
-  lines = bytes.split('\n').list()
+
+  // As in the old module, a line may also end with a carriage return alone.
+  unified = bytes.replace("\r\n", "\n").replace("\r", "\n")
+  lines = unified.split('\n').list()
   at = lines.find_where(line => line.utf8() is none) else panic("the fault is on some line")
   fail BadSheet { line: at + 1, message: "the text isn't UTF-8" }
 }

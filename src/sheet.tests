@@ -81,3 +81,10 @@ test "one illegal card rejects the sheet wherever it is, even if it has no clear
 
   panic("the sheet was accepted")
 }
+
+test "text that isn't UTF-8 is reported on the same line as any other fault would be" {
+  ending = each("\n", "\r\n", "\r")
+  start = "A,2.00{ending}Ada,o{ending}B"
+  expect read("{start}ea,y{ending}") fails BadSheet { line: 3, .. }
+  expect decode(concat([start, [0x8e], "a,o{ending}"])) fails BadSheet { line: 3, .. }
+}
