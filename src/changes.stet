@@ -1,6 +1,6 @@
 // Finds the places that changed, and traces each to the rivals and the marks that changed it.
 import ./countback { Rule, Tally, is_ahead, is_equal, is_level, usual_rules }
-import ./recount { Recount, Standing, rivals_are_treated_fairly, tallies }
+import ./recount { Recount, Standing, rivals_are_treated_fairly, splits_failures, tallies }
 
 // Where an athlete stands beside a rival.
 pub table Side | words: Str {
@@ -143,6 +143,11 @@ fn side(own: Tally, other: Tally, rules: [Rule]) -> Side {
 
 // The old number is the usual countback, but with every failure on the card.
 pub fn old_tally(standing: Standing) -> Tally {
+  claim result.best == standing.tally.best and result.jumps_at_best == standing.tally.jumps_at_best
+  claim if splits_failures(standing) {
+    result.failures == standing.card.marks.count(mark => mark.outcome == :failed)
+  }
+
   Tally { ..standing.tally, failures: standing.tally.failures + standing.late_failures }
 }
 

@@ -1,4 +1,5 @@
 // Words the changed places. In each pair of numbers, the athlete's comes before the rival's.
+import ./cards { Height, Mark }
 import ./changes { Change, Shift, old_tally }
 import ./countback { Rule, Tally, deciding_rule, usual_rules }
 import ./recount { Format, Recount, Standing }
@@ -52,12 +53,29 @@ fn old_reason(own: Standing, other: Standing, shift: Shift) -> Text {
 
 // Quotes the cells above the best height that have a failure, as in "3 (x- at 2.32, xx at 2.35)".
 fn late(standing: Standing) -> Text {
+  cells = late_heights(standing).map(height => "{standing.card.cell(height)} at {height}")
+  if cells.is_empty() { "0" } else { "{standing.late_failures} ({cells.join(", ")})" }
+}
+
+fn late_heights(standing: Standing) -> List<Height> {
+  // No failure that counted is ever quoted as one that shouldn't have.
+  claim every height in result {
+    height > standing.tally.best and standing.card.marks.has(Mark { height, outcome: :failed })
+  }
+
+  // Every other failure is quoted, and each height comes once, in rising order.
+  claim every mark in standing.card.marks {
+    mark.outcome != :failed or mark.height <= standing.tally.best or result.has(mark.height)
+  }
+
+  claim every at in 1..result.size { result[at - 1] < result[at] }
+
   failures = standing.card.marks.filter(
     mark => mark.outcome == :failed and mark.height > standing.tally.best
   )
-  var cells = failures.map(mark => "{standing.card.cell(mark.height)} at {mark.height}")
-  cells.dedup()
-  if cells.is_empty() { "0" } else { "{failures.size} ({cells.join(", ")})" }
+  var heights = failures.map(mark => mark.height).sorted()
+  heights.dedup()
+  heights
 }
 
 fn new_reason(own: Tally, other: Tally, rules: [Rule]) -> Text {

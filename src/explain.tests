@@ -17,6 +17,16 @@ test "late failures are quoted from the cards" {
   ]
 }
 
+test "failures at the best height, and below it, aren't quoted as late" {
+  expect explained("Ada,xo,xxo,-,xxx\nBea,xxo,xxo,r")[..5] == [
+    "Ada, 2.05: from 2 to 1",
+    "Was behind, now ahead of: Bea",
+    "Old: 6 against 4 in failures on the whole card.",
+    "Of those, 3 (xxx at 2.15) against 0 were above 2.05, and shouldn't have mattered.",
+    "New: 3 against 4 in failures up to the best height.",
+  ]
+}
+
 test "rivals with the same story are named together" {
   expect explained("Ada,xo,xxx\nBea,xo,xxx\nCai,xo,xxx")[..4] == [
     "Ada, 2.00: from 1 to =1, for a jump-off",
