@@ -25,8 +25,20 @@ pub data Standing {
   old_place: Int,
 }
 
+// The athlete needs a place to qualify, and just one of the two places is good enough.
+pub spec fn has_crossed(standing: Standing, cutoff: Cutoff) -> Bool {
+  has_standard = cutoff.standard is some(height) and standing.tally.best >= height
+  not has_standard
+    and cutoff.top is some(last)
+    and (standing.old_place <= last) != (standing.place.number <= last)
+}
+
 // Says whether the same cutoff, applied to the old place, would have gone the other way.
 pub fn Standing.crossed(self, cutoff: Cutoff) -> Bool {
+  claim if @qualification == cutoff.judge(@tally.best, @place.number) {
+    result == has_crossed(self, cutoff)
+  }
+
   cutoff.judge(@tally.best, @old_place) != @qualification
 }
 

@@ -1,7 +1,7 @@
 // Adds up how the two versions differ over many competitions.
 import unicode { Align }
 import ./changes { Cause, Change }
-import ./recount { Format, Recount }
+import ./recount { Format, Recount, has_crossed }
 
 pub type Totals {
   competitions: Int = 0,
@@ -16,6 +16,25 @@ pub type Totals {
 pub fn Totals.new() -> Totals { Totals {} }
 
 pub fn Totals.add(edit self, recount: Recount, changes: [Change]) {
+  claim @competitions == old @competitions + 1
+  claim @changed_competitions == old @changed_competitions + Int(changes.size > 0)
+  claim @places == old @places + recount.standings.size
+  claim @changed_places == old @changed_places + changes.size
+  claim every cause: Cause {
+    @by_cause.get(cause) is some(total)
+      and total
+        == ((old @by_cause).get(cause) else 0)
+          + changes.count(change => change.shifts.any(shift => shift.cause == cause))
+  }
+
+  claim @jump_offs
+    == old @jump_offs + Int(any standing in recount.standings { standing.place.tie == :jump_off })
+
+  // Both ways count: those who now qualify, and those who no longer do.
+  claim @changed_qualifications
+    == old @changed_qualifications
+      + recount.standings.count(standing => has_crossed(standing, recount.format.cutoff))
+
   @competitions += 1
   if not changes.is_empty() { @changed_competitions += 1 }
   @places += recount.standings.size

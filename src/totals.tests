@@ -1,3 +1,4 @@
+import ./cutoff { Cutoff }
 import ./sheet
 
 test "totals count competitions, and each changed place once for each of its causes" {
@@ -19,4 +20,51 @@ test "totals count competitions, and each changed place once for each of its cau
     ]),
     jump_offs: 1,
   }
+}
+
+fn crossings(cards: Str, cutoff: Cutoff) -> Int {
+  recounted = Recount(sheet.read("Athlete,2.00,2.05,2.10\n{cards}"), Format { cutoff })
+  var totals = Totals()
+  totals.add(recounted, changes.find(recounted))
+  totals.changed_qualifications
+}
+
+test "those who no longer qualify moved across the cutoff, as did those who now do" {
+  swapped = "Ada,o,o,xxx\nBea,xo,o,r"
+  expect crossings(swapped, Cutoff { top: 1 }) == 2
+  expect crossings(swapped, Cutoff { top: 2 }) == 0
+  expect crossings(swapped, Cutoff { standard: 2.05, top: 1 }) == 0
+
+  // Ada and Bea now share first place, and Cai has lost it.
+  expect crossings("Ada,o,o,xxx\nBea,o,o,xxx\nCai,xo,o,r", Cutoff { top: 1 }) == 3
+}
+
+test "each total is printed on its own row, and the cutoff's only if there is one" {
+  totals = Totals {
+    competitions: 1000,
+    changed_competitions: 2,
+    places: 3,
+    changed_places: 4,
+    by_cause: Map.of_pairs([
+      (Cause.late_failures, 5),
+      (Cause.sheet_order, 6),
+      (Cause.other_rules, 7),
+    ]),
+    jump_offs: 8,
+    changed_qualifications: 9,
+  }
+
+  rows = """
+    Competitions                                    1,000
+      with a changed place                              2
+      with a jump-off                                   8
+    Places                                              3
+      changed                                           4
+        by failures above the best height               5
+        by ties left in the order of the sheet          6
+        by tie rules that differ from the old ones      7
+    """
+  expect totals.text(Format {}) == "{rows}\n"
+  expect totals.text(Format { cutoff: each(Cutoff { top: 1 }, Cutoff { standard: 2.00 }) })
+    == "{rows}\n  moved across the cutoff                           9\n"
 }
