@@ -4,8 +4,10 @@ import ./changes
 import ./countback { Rule }
 import ./cutoff { Cutoff, Qualification }
 import ./explain
+import ./plain { Model, Supplied }
 import ./ranking { Place }
 import ./recount { Format, Recount }
+import ./report
 import ./sheet
 
 // How an athlete can get past a height, as far as the failures carried to it allow.
@@ -106,6 +108,26 @@ test "places and qualifiers match a plain model" (
 
   changed = changes.find(recounted)
   expect explain.changes_text(changed, recounted).count(": from ") == changed.size
+}
+
+test "what's printed matches a plain model" (
+  field: List<Athlete>,
+  rules: List<Rule>,
+  shares_first: Bool,
+  has_standard: Bool,
+  top: Top?,
+) {
+  standard: Height? = if has_standard { 2.05 } else { none }
+  format = Format { rules, shares_first, cutoff: Cutoff { standard, top } }
+  recounted = Recount(sheet.read(sheet_of(field)), format)
+  model = Model(sheet_of(field), Supplied {
+    rules: rules.map(rule => "{rule.word}"),
+    shares_first,
+    standard: standard.map(height => "{height}"),
+    top,
+  })
+
+  expect report.results(recounted) == model.results()
 }
 
 // The second opinion here is the old module's own, on the same cards with the finishes erased.
