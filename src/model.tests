@@ -110,9 +110,13 @@ test "places and qualifiers match a plain model" (
   expect explain.changes_text(changed, recounted).count(": from ") == changed.size
 }
 
+// The model is slow, so the lists are short.
+type SmallField = List<Athlete> where it.size <= 12
+type FewRules = List<Rule> where it.size <= 4
+
 test "what's printed matches a plain model" (
-  field: List<Athlete>,
-  rules: List<Rule>,
+  field: SmallField,
+  rules: FewRules,
   shares_first: Bool,
   has_standard: Bool,
   top: Top?,
@@ -128,6 +132,7 @@ test "what's printed matches a plain model" (
   })
 
   expect report.results(recounted) == model.results()
+  expect explain.changes_text(changes.find(recounted), recounted) == model.explanations()
 }
 
 // The second opinion here is the old module's own, on the same cards with the finishes erased.

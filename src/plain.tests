@@ -11,7 +11,7 @@ pub data Supplied {
 }
 
 // There's a cell for every height.
-data Row { at: Int, name: Text, cells: List<Text> }
+data Row { at: Int, name: Text, cells: List<Text>, place: Int = 0, old_place: Int = 0 }
 
 pub type Model { heights: List<Text>, placed: List<Row>, unplaced: List<Row>, supplied: Supplied }
 
@@ -24,9 +24,14 @@ pub fn Model.new(sheet: Str, supplied: Supplied) -> Model {
     rows.push(Row { at, name: line[0], cells })
   }
 
+  placed = rows.filter(row => row.cells.join("").contains("o"))
   Model {
     heights: lines[0][1..],
-    placed: rows.filter(row => row.cells.join("").contains("o")),
+    placed: placed.map(row => Row {
+      ..row,
+      place: 1 + placed.count(other => other.key(supplied.rules) < row.key(supplied.rules)),
+      old_place: 1 + placed.count(other => (other.old_key(), other.at) < (row.old_key(), row.at)),
+    }),
     unplaced: rows.filter(row => not row.cells.join("").contains("o")),
     supplied,
   }
@@ -53,21 +58,9 @@ fn Row.key(self, rules: [Text]) -> List<Int> { [-@best()] + rules.map(rule => @c
 
 fn Row.old_key(self) -> List<Int> { [-@best(), @count("at-best"), @all_failures()] }
 
-fn Model.place(self, row: Row) -> Int {
-  1 + @placed.count(other => other.key(@supplied.rules) < row.key(@supplied.rules))
-}
+fn Model.is_tied(self, row: Row) -> Bool { @placed.count(other => other.place == row.place) > 1 }
 
-fn Model.old_place(self, row: Row) -> Int {
-  1 + @placed.count(other => (other.old_key(), other.at) < (row.old_key(), row.at))
-}
-
-fn Model.is_tied(self, row: Row) -> Bool {
-  @placed.count(other => other.key(@supplied.rules) == row.key(@supplied.rules)) > 1
-}
-
-fn Model.place_text(self, row: Row) -> Text {
-  "{if @is_tied(row) { "=" } else { "" }}{@place(row)}"
-}
+fn Model.place_text(self, row: Row) -> Text { "{if @is_tied(row) { "=" } else { "" }}{row.place}" }
 
 fn Model.jumps_off(self, row: Row) -> Bool {
   is_final = @supplied.standard is none and @supplied.top is none
@@ -79,7 +72,7 @@ fn Model.qualifies(self, row: Row, place: Int) -> Text {
   if @supplied.top is some(top) and place <= top { "q" } else { "" }
 }
 
-fn Model.by_place(self) -> List<Row> { @placed.sorted_by(row => (@place(row), row.at)) }
+fn Model.by_place(self) -> List<Row> { @placed.sorted_by(row => (row.place, row.at)) }
 
 // A height at which nobody has a mark has no column.
 fn Model.columns(self, cells: [Text]) -> List<Text> {
@@ -98,12 +91,106 @@ pub fn Model.results(self) -> Text {
   for row in @by_place() {
     best = @heights[row.best()]
     number = "{best.replace(".", "")}{9 - row.count("at-best")}{9999 - row.all_failures()}"
-    note = if @jumps_off(row) { "jump-off" } else { @qualifies(row, @place(row)) }
+    note = if @jumps_off(row) { "jump-off" } else { @qualifies(row, row.place) }
     var line = [@place_text(row), row.name, best] + @columns(row.cells)
-    lines.push(line + ["{@old_place(row)}", number, note])
+    lines.push(line + ["{row.old_place}", number, note])
   }
 
   for row in @unplaced { lines.push(["", row.name, "NM"] + @columns(row.cells)) }
 
   unicode.format_table(lines, [Align.right])
+}
+
+fn Model.changed(self) -> List<Row> {
+  @by_place().filter(row => @place_text(row) != "{row.old_place}")
+}
+
+fn side(own: Int, other: Int) -> Str {
+  if own < other { "ahead of" } else if own == other { "level with" } else { "behind" }
+}
+
+fn was(own: Row, other: Row) -> Str { side(own.old_place, other.old_place) }
+
+fn now(own: Row, other: Row) -> Str { side(own.place, other.place) }
+
+fn Model.rivals(self, own: Row) -> List<Row> {
+  @placed.filter(other => was(own, other) != now(own, other))
+}
+
+fn blames_late_failures(own: Row, other: Row) -> Bool {
+  own.count("at-best") == other.count("at-best")
+    and side(own.all_failures(), other.all_failures())
+      != side(own.count("failures"), other.count("failures"))
+}
+
+fn Model.late(self, row: Row) -> Text {
+  var quoted = List<Text>()
+  for at, cell in row.cells {
+    if at > row.best() and cell.contains("x") { quoted.push("{cell} at {@heights[at]}") }
+  }
+
+  count = row.cells[row.best() + 1..].join("").count("x")
+  if count == 0 { "0" } else { "{count} ({quoted.join(", ")})" }
+}
+
+table words(rule: Str) -> Str {
+  "at-best"  => "jumps at the best height"
+  "failures" => "failures up to the best height"
+  else       => "jumps up to the best height"
+}
+
+fn against(own: Row, other: Row, rule: Str) -> Text {
+  "{own.count(rule)} against {other.count(rule)} in {words(rule)}."
+}
+
+fn Model.old_reason(self, own: Row, other: Row) -> Text {
+  if own.count("at-best") != other.count("at-best") { return against(own, other, "at-best") }
+  var text = "{own.all_failures()} against {other.all_failures()} in failures on the whole card"
+  if own.all_failures() == other.all_failures() { text.add(", so the order of the sheet decided") }
+  if blames_late_failures(own, other) {
+    text.add(".\n         Of those, {@late(own)} against {@late(other)} were above ")
+    text.add("{@heights[own.best()]}, and shouldn't have mattered")
+  }
+
+  "{text}."
+}
+
+fn Model.new_reason(self, own: Row, other: Row) -> Text {
+  var equal = List<Text>()
+  for rule in @supplied.rules {
+    if own.count(rule) != other.count(rule) { return against(own, other, rule) }
+    equal.push("{words(rule)} ({own.count(rule)})")
+  }
+
+  if equal.is_empty() { return "the same height, and ties aren't broken." }
+  "equal in {equal.join(" and ")}."
+}
+
+fn Model.consequence(self, row: Row) -> Str {
+  match (@qualifies(row, row.old_place) != "", @qualifies(row, row.place) != "") {
+    (false, true) => ", and now qualifies"
+    (true, false) => ", and no longer qualifies"
+    else => if @jumps_off(row) { ", for a jump-off" } else { "" }
+  }
+}
+
+// All that's said of a rival, with a star for the name.
+fn Model.story(self, own: Row, other: Row) -> Text {
+  "  Was {was(own, other)}, now {now(own, other)}: *\n"
+    + "    Old: {@old_reason(own, other)}\n    New: {@new_reason(own, other)}\n"
+}
+
+pub fn Model.explanations(self) -> Text {
+  if @changed().is_empty() { return "No place changed.\n" }
+  @changed()
+    .map(own => {
+      var text = "{own.name}, {@heights[own.best()]}: from {own.old_place} to {@place_text(own)}"
+      text.add("{@consequence(own)}\n")
+      for story, rivals in @rivals(own).group_by(other => @story(own, other)) {
+        text.add(story.replace("*", rivals.map(other => other.name).join("; ")))
+      }
+
+      text
+    })
+    .join("\n")
 }
