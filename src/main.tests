@@ -1,5 +1,6 @@
 // These tests run the real main, and the real Python module, on a simulated machine.
 import server/scenarios { CommandResult, run_command, write_file }
+import ./plain { Model, Supplied }
 
 const final: [u8] = embed "../examples/final.csv"
 
@@ -100,5 +101,35 @@ test "the seeds can reach the largest number, but not pass it" with scenarios {
   with_tool(() => {
     expect run_command("compare --seed {Int.max_value()} --count 1").exit_code == 0
     expect run_command("compare --seed {Int.max_value()} --count 2").exit_code == 2
+  })
+}
+
+const formats: List<(Text, Supplied)> = [
+  ("--ties at-best,failures", Supplied {}),
+  ("--ties none --share-first", Supplied { rules: [], shares_first: true }),
+  ("--ties jumps,at-best --top 4", Supplied { rules: ["jumps", "at-best"], top: 4 }),
+  ("--ties failures --standard 2.29", Supplied { rules: ["failures"], standard: "2.29" }),
+  ("--standard 2.33 --top 6", Supplied { standard: "2.33", top: 6 }),
+]
+
+test "recount and compare print just what the plain model does" with scenarios {
+  (options, supplied) = formats[each(0..formats.size)]
+  with_tool(() => {
+    heading = plain.heading(supplied)
+    var models = List<Model>(), shown = ""
+    for seed in 5..25 {
+      generated = run_command("generate --seed {seed} --athletes 9").stdout
+      model = Model(generated, supplied)
+      body = "{model.results()}\n{model.explanations()}"
+      expect run_command("recount - {options}", input: generated)
+        == CommandResult { exit_code: 0, stdout: "{heading}\n{body}" }
+      if model.has_changes() { shown.add("== Seed {seed} ==\n\n{body}\n") }
+      models.push(model)
+    }
+
+    totals = plain.totals(models, supplied)
+    command = "compare --seed 5 --count 20 --athletes 9 {options}"
+    expect run_command(command).stdout == "{heading}\n{shown}{totals}"
+    expect run_command("{command} --totals-only").stdout == "{heading}\n{totals}"
   })
 }

@@ -194,3 +194,49 @@ pub fn Model.explanations(self) -> Text {
     })
     .join("\n")
 }
+
+pub fn Model.has_changes(self) -> Bool { not @changed().is_empty() }
+
+pub fn heading(supplied: Supplied) -> Text {
+  rules = supplied.rules.map(rule => "fewest {words(rule)}").join(", then ")
+  var text = if rules.is_empty() { "Ties: not broken.\n" } else { "Ties: {rules}.\n" }
+  if supplied.standard is some(height) { text.add("Q: cleared {height} or higher.\n") }
+  if supplied.top is some(top) { text.add("q: placed in the top {top}, ties included.\n") }
+  text
+}
+
+fn cause(own: Row, other: Row) -> Str {
+  if blames_late_failures(own, other) { return "failures above the best height" }
+  if own.old_key() == other.old_key() { return "ties left in the order of the sheet" }
+  "tie rules that differ from the old ones"
+}
+
+pub fn totals(models: [Model], supplied: Supplied) -> Text {
+  var rows: List<(Text, Int)> = [
+    ("Competitions", models.size),
+    ("  with a changed place", models.count(each => each.has_changes())),
+    ("  with a jump-off", models.count(each => each.placed.any(row => each.jumps_off(row)))),
+    ("Places", models.sum(each => each.placed.size)),
+    ("  changed", models.sum(each => each.changed().size)),
+  ]
+  causes = [
+    "failures above the best height",
+    "ties left in the order of the sheet",
+    "tie rules that differ from the old ones",
+  ]
+  for blamed in causes {
+    count = models.sum(each => {
+      each.changed().count(own => each.rivals(own).any(other => cause(own, other) == blamed))
+    })
+
+    rows.push(("    by {blamed}", count))
+  }
+
+  if supplied.standard is not none or supplied.top is not none {
+    count =
+      models.sum(each => each.placed.count(row => each.consequence(row).contains("qualifies")))
+    rows.push(("  moved across the cutoff", count))
+  }
+
+  unicode.format_table(rows.map(((label, count)) => [label, "{count}"]), [Align.left, Align.right])
+}
