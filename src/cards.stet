@@ -28,7 +28,7 @@ pub data IllegalCard { breach: Breach, height: Height }
 // their heights.
 spec fn is_eliminated(marks: [Mark]) -> Bool { failures_in_a_row(marks) >= 3 }
 
-spec fn failures_in_a_row(marks: [Mark]) -> Int {
+pub spec fn failures_in_a_row(marks: [Mark]) -> Int {
   claim result >= 0
 
   last = marks.last() else return 0

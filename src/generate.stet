@@ -1,7 +1,7 @@
 // Makes up competitions. The same seed and size always give the same one.
 import csv
 import random { Rng }
-import ./cards { Card, Height, Mark }
+import ./cards { Card, Height, Mark, failures_in_a_row, is_legal }
 
 pub type FieldSize = Int where it >= 1, "must be at least 1"
 
@@ -20,12 +20,19 @@ const family_names: List<Text> = [
 
 // Returns a sheet as CSV, just as the organizers would supply it.
 pub fn competition(seed: Int, size: FieldSize) -> Text {
+  claim before Card.new(_, marks) { is_legal(marks) }
+
   var rng = random.new(seed)
   opening = rng.between(210, 215)
   heights = bar[..].map(rise => Height.units(opening + rise))
 
   var field = List<List<Mark>>()
-  for _ in 0..size { field.push(attempts(heights, edit rng)) }
+  for _ in 0..size {
+    invariant every marks in field { is_legal(marks) }
+
+    field.push(attempts(heights, edit rng))
+  }
+
   if rng.chance(0.4) { stop_winner(edit field) }
 
   var writer = csv.Writer.for_programs(',', :lf)
@@ -42,12 +49,26 @@ pub fn competition(seed: Int, size: FieldSize) -> Text {
 // Every card ends with three failures or a retirement. Athletes who stop early matter most here,
 // since they're the only ones with fewer than three failures above their best height.
 fn attempts(heights: [Height], edit rng: Rng) -> List<Mark> {
+  proved require every at in 1..heights.size { heights[at - 1] < heights[at] }
+  claim is_legal(result)
+
   ability = heights[0].units + rng.between(8, 22)
   var marks = List<Mark>(), failures = 0
   for at, height in heights {
+    invariant is_legal(marks) and failures == failures_in_a_row(marks) and failures < 3
+    invariant if marks.last() is some(last) {
+      at > 0 and last.outcome != :retired and last.height == heights[at - 1]
+    }
+
     margin = ability - height.units
     can_pass = at < heights.size - 1
     loop {
+      invariant is_legal(marks) and failures == failures_in_a_row(marks) and failures < 3
+      invariant if marks.last() is some(last) {
+        last.outcome != :retired
+          and (last.height < height or (last.height == height and last.outcome == :failed))
+      }
+
       if not marks.is_empty() and rng.chance(0.025) {
         return marks + [Mark { height, outcome: :retired }]
       }
@@ -82,6 +103,9 @@ fn chance_of_passing(margin: Int, failures: Int) -> F64 {
 
 // An athlete may stop after clearing a height at which all the others have gone out.
 fn stop_winner(edit field: List<List<Mark>>) {
+  proved require every marks in field { is_legal(marks) }
+  claim every marks in field { is_legal(marks) }
+
   reached = field.map(marks => marks[marks.size - 1].height)
   winner = reached.find_max_by(height => height) else panic("the field isn't empty")
   clearance = field[winner].find_last_where(mark => mark.outcome == :cleared) else return
