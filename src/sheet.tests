@@ -27,6 +27,23 @@ test "a card that the old module accepts is rejected if it continues after three
   }
 }
 
+test "the other breaches are each given their own reason" {
+  expect read("A,2.00,2.05\nAda,r,o") fails BadSheet {
+    line: 2,
+    message: "Ada's card continues after a retirement, at 2.05",
+  }
+
+  expect read("A,2.00,2.05\nAda,o,ox") fails BadSheet {
+    line: 2,
+    message: "Ada's card goes back to a height that was already cleared or passed, at 2.05",
+  }
+}
+
+test "a name is the same however its accents were typed" {
+  expect read("A,2.00\nBéa,o\n{each("BÉA", "Be\u{301}a")},o") fails BadSheet { line: 3, .. }
+  expect read("A,2.00\nBéa,o\nBea,o").size == 2
+}
+
 test "an athlete has one card" {
   expect read("A,2.00\nAda,o\nBea,o\nADA,xo") fails BadSheet {
     line: 4,

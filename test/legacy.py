@@ -24,6 +24,10 @@ class Reading(unittest.TestCase):
         text = '\ufeffName,2,2.1,,\r\n,,\r\n"Lee, Ada", XO ,\u2013,,\r\n'
         self.assertEqual(read_cards(text), [Card(3, "Lee, Ada", [(200, "x"), (200, "o"), (210, "-")])])
 
+    def test_every_dash_is_a_pass(self):
+        for dash in "-\u2013\u2014\u2212":
+            self.assertEqual(cards(f"Ada,x{dash}")[0].marks, [(220, "x"), (220, "-")])
+
     def test_mistakes_name_their_line(self):
         for text, expected in [
             ("", "line 1: the sheet is empty"),
@@ -33,6 +37,8 @@ class Reading(unittest.TestCase):
             ("A,0.00\nAda,o", "line 1: '0.00' isn't a height"),
             ("A,2.255\nAda,o", "line 1: '2.255' isn't a height"),
             ("A,2.2,2.20\nAda,o", "line 1: the bar has to rise"),
+            ("A,2.25,2.20\nAda,o", "line 1: the bar has to rise"),
+            ('"Athlete\nname",2.20\nAda,y', "line 3: 'y' isn't made of"),
             ("A,2.20\n\n,o", "line 3: the card has no name"),
             ("A,2.20\nAda,o,o", "line 2: the card has marks past"),
             ("A,2.20\nAda,x0", "line 2: 'x0' isn't made of"),
