@@ -30,3 +30,14 @@ test "competitions have skipped heights, carried failures, retirements and winne
     expect sheets.contains(",{cell},") or sheets.contains(",{cell}\n")
   }
 }
+
+test "an athlete only stops on a clearance when nobody else goes on to a higher bar" {
+  for seed in 0..200 {
+    field = sheet.read(competition(seed, 4)).map(entry => entry.card)
+    marks = field.flat_map(card => card.marks)
+    for card in field {
+      last = card.marks[card.marks.size - 1].height
+      if card.cell(last).ends_with("or") { expect marks.all(mark => mark.height <= last) }
+    }
+  }
+}

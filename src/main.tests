@@ -3,6 +3,7 @@ import server/scenarios { CommandResult, run_command, write_file }
 import ./plain { Model, Supplied }
 
 const final: [u8] = embed "../examples/final.csv"
+const seed1: [u8] = embed "../examples/seed1.csv"
 
 fn with_tool(scene: fn()) {
   scenarios.run(main, autostart: false, () => {
@@ -101,6 +102,23 @@ test "the seeds can reach the largest number, but not pass it" with scenarios {
   with_tool(() => {
     expect run_command("compare --seed {Int.max_value()} --count 1").exit_code == 0
     expect run_command("compare --seed {Int.max_value()} --count 2").exit_code == 2
+  })
+}
+
+test "options that are left out have their defaults" with scenarios {
+  with_tool(() => {
+    expect run_command("generate").stdout.bytes == seed1
+    expect run_command("compare")
+      == run_command("compare --seed 1 --count 10 --athletes 12 --ties at-best,failures")
+    expect run_command("recount --help").stdout.contains("(at-best,failures by default)")
+  })
+}
+
+test "no competitions, or no athletes, exits with 2" with scenarios {
+  with_tool(() => {
+    for command in ["compare --count 0", "compare --athletes 0", "generate --athletes 0"] {
+      expect run_command(command).exit_code == 2
+    }
   })
 }
 
