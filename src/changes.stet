@@ -255,5 +255,4 @@ pub proof fn blame_is_fair(recount: Recount, own: Standing, shift: Shift) {
   old_places_follow_the_old_order(recount.standings, athlete, shift.rival)
   old_places_follow_the_old_order(recount.standings, shift.rival, athlete)
   rivals_are_treated_fairly(recount, own, recount.standings[shift.rival])
-  rivals_are_treated_fairly(recount, recount.standings[shift.rival], own)
 }

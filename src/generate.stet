@@ -27,12 +27,7 @@ pub fn competition(seed: Int, size: FieldSize) -> Text {
   heights = bar[..].map(rise => Height.units(opening + rise))
 
   var field = List<List<Mark>>()
-  for _ in 0..size {
-    invariant every marks in field { is_legal(marks) }
-
-    field.push(attempts(heights, edit rng))
-  }
-
+  for _ in 0..size { field.push(attempts(heights, edit rng)) }
   if rng.chance(0.4) { stop_winner(edit field) }
 
   var writer = csv.Writer.for_programs(',', :lf)

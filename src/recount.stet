@@ -165,6 +165,7 @@ pub proof fn late_marks_change_nothing(a: Recount, b: Recount) {
     own.place == b.standings[at].place and own.qualification == b.standings[at].qualification
   }
 
+  // The tallies are the same, and they're all that the ranking sees.
   prove every at, own in a.standings { own.tally == b.standings[at].tally } by {
     countback.failures_above_best_are_ignored(own.card, b.standings[at].card, own.tally.best)
   }
