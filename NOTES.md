@@ -28,7 +28,7 @@
 - Failures carry over a blank cell just as over a pass, so `x` means the same as `x-`.
 - A height has one digit of metres and up to two decimals, so one typed in centimetres is rejected.
 - Marks may be in either case, and a pass may also be an en dash, an em dash or a minus sign.
-  Blank rows are ignored.
+  Blank rows are ignored, and a line may end with LF, CR LF or CR alone.
 - A sheet needs a height and a card. Names have to differ by more than case, and have no control
   characters.
 - Going from 5 to =5 counts as a changed place. An athlete who passes one rival and is passed by

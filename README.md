@@ -17,10 +17,10 @@ and the folder tmp/main.foreign that has to stay beside it.
     tmp/main compare --count 5
     tmp/main compare --count 1000 --top 8 --totals-only
 
-`generate` makes up a valid competition. `compare` recounts many, shows each one in which a place
-changed, and adds up the changes by cause. The first command above prints
-[examples/final.txt](examples/final.txt): the results, and then explanations like this one, in which
-the athlete's number comes before the rival's.
+`generate` makes up a valid competition, such as [examples/seed1.csv](examples/seed1.csv).
+`compare` recounts many, shows each one in which a place changed, and adds up the changes by cause.
+The first command above prints [examples/final.txt](examples/final.txt): the results, and then
+explanations like this one, in which the athlete's number comes before the rival's.
 
     Chen Wei, 2.32: from 4 to 3
       Was behind, now ahead of: Dario Conti
@@ -53,24 +53,43 @@ Either cutoff makes it a qualification round, which has no jump-off. An athlete 
 (NM) has no place, and never qualifies.
 
 ## How sure it is
-**Proved,** of the marks as Python read them:
+**Proved,** of the names, marks, old numbers and old places that Python hands over:
 - A card is rejected exactly when it continues after three consecutive failures or a retirement, or
   goes back to a height that's over.
-- Nothing above an athlete's best height affects a place or a qualification.
+- A sheet that Python can read is rejected exactly when it has such a card, a repeated name or a
+  control character in a name. Then `recount` prints no results, and exits with 1.
+- Otherwise every athlete is in the recount once, with their own card. Those who cleared a height
+  keep their own old number and old place.
+- Nothing above an athlete's best height affects anyone's place or qualification.
 - The higher clearance gets the better place, and at the same height the first rule that differs
   decides. A place is one more than the number of athletes ahead.
 - Two athletes have the same place exactly when they're equal under every rule. They're marked for a
   jump-off exactly when that's first place in a final, and first place isn't shared.
 - The cutoffs work as above, and never leave out an athlete while taking one who did no better.
-- Every changed place is found, with at least one rival, and the number of rivals that it says were
-  passed or went ahead adds up to the whole move.
+- Every changed place is found once, and no other is. Its rivals are exactly the athletes whom the
+  old and new places put on different sides of it, each once and with the right sides. There's at
+  least one, they all cleared the same height as the athlete, and they add up to the whole move.
+- Late failures are blamed exactly when two athletes would compare differently by the old rules
+  without them, and the sheet's order exactly when they're equal by those rules either way. Under
+  the default tie rules nothing else is blamed, and late failures are whenever two athletes swap.
+- The number of late failures, the number on the whole card, and the heights that an explanation
+  picks to quote are the card's own. No height at or below the best is picked.
+- Each recount that's added to the totals raises them by just what it holds. A move across the cutoff
+  counts in either direction.
+- Every card that the generator makes is legal, before it's written as CSV.
 
-**Checked on every run:** the old module's places are the ones that the explanations describe, which
-that last proof relies on, and every generated card is legal. The program stops if either is false.
+The proofs start after Python has read the sheet, and stop before anything is put into words. They
+don't rule out a crash. They take as given which marks are jumps, which count each tie rule names,
+and the library's view of which names are the same and which characters are controls.
 
-**Only tested:** the Python module, and so the reading of sheets; the options; which rivals an
-explanation names, and the cause that it gives; the totals; and all that's printed. Whole recounts
-are compared with a plain model, and causes with the old module's own numbers for the same cards
-with the late failures erased.
+**Checked on every run:** the old module's places are the ones that the cards give by the old rules,
+which the proofs about changed places rely on, and `compare` can read back each sheet that it
+generates. The program stops if either is false.
+
+**Only tested:** the Python module, and so the reading of sheets and the old numbers; the options;
+which competitions `compare` adds up; that generated cards are finished; and all that's printed,
+including which number goes where in an explanation. The whole output of `recount` and `compare` is
+compared with a plain model, src/plain.tests, which works from the sheet's letters alone. Causes are
+also compared with the old module's own numbers for the same cards with the late failures erased.
 
 Time and output grow with the square of the field. 10,000 athletes take about four seconds.
