@@ -56,3 +56,13 @@ test "a change across the cutoff is pointed out" {
   expect explained(cards, Format { cutoff: Cutoff { standard: 2.05, top: 1 } })
     .has("Bea, 2.05: from 1 to 2")
 }
+
+// Ada is ahead by the old rules, whether or not the failures at 2.10 are counted.
+test "late failures aren't quoted when the old order was right without them" {
+  expect explained("Ada,o,o,xxx\nBea,xo,o,xxr", Format { rules: [] })[..4] == [
+    "Ada, 2.05: from 1 to =1, for a jump-off",
+    "Was ahead of, now level with: Bea",
+    "Old: 3 against 3 in failures on the whole card, so the order of the sheet decided.",
+    "New: the same height, and ties aren't broken.",
+  ]
+}

@@ -1,3 +1,4 @@
+import ./countback { Rule }
 import ./cutoff { Cutoff }
 import ./sheet
 
@@ -20,6 +21,26 @@ test "totals count competitions, and each changed place once for each of its cau
     ]),
     jump_offs: 1,
   }
+}
+
+// Returns the places changed by late failures, by the order of the sheet and by other rules.
+fn by_cause(cards: Str, rules: [Rule]) -> List<Int> {
+  recounted = Recount(sheet.read("Athlete,2.00,2.05,2.10,2.15,2.20\n{cards}"), Format { rules })
+  var totals = Totals()
+  totals.add(recounted, changes.find(recounted))
+  totals.by_cause.values()
+}
+
+test "a swap that only the supplied rules made isn't counted under late failures" {
+  cards = "Ada,o,o,o,o,xxx\nBea,-,-,xo,o,xxr"
+  expect by_cause(cards, [:jumps_at_best, :failures]) == [0, 0, 0]
+  expect by_cause(cards, [:jumps]) == [0, 0, 2]
+}
+
+test "an added rule is counted when it decides, as well as the old module's own fault" {
+  rules: List<Rule> = [:jumps_at_best, :failures, :jumps]
+  expect by_cause("Ada,o,o,xxx\nBea,-,o,xxx", rules) == [0, 2, 2]
+  expect by_cause("Ada,o,o,r\nBea,-,o,xxx", rules) == [2, 0, 2]
 }
 
 fn crossings(cards: Str, cutoff: Cutoff) -> Int {
