@@ -237,6 +237,12 @@ fn cause(own: Standing, other: Standing) -> Cause {
   if with_them == :level { :sheet_order } else { :other_rules }
 }
 
+// Where the old module would put an athlete if it had neither of its faults.
+spec fn usual_side(own: Tally, other: Tally) -> Side {
+  if is_ahead(own, other, usual_rules) { return :ahead }
+  if is_ahead(other, own, usual_rules) { :behind } else { :level }
+}
+
 // What an athlete who reads an explanation can rely on.
 pub proof fn blame_is_fair(recount: Recount, own: Standing, shift: Shift) {
   require has_old_places(recount.standings), recount.standings.has(own)
@@ -249,6 +255,15 @@ pub proof fn blame_is_fair(recount: Recount, own: Standing, shift: Shift) {
   // turns two athletes around, it says that late failures had them the wrong way.
   claim if recount.format.rules == usual_rules {
     shift.cause != :other_rules and (shift.now == :level or shift.cause == :late_failures)
+  }
+
+  // The supplied rules are blamed exactly when the usual ones would put the two another way.
+  spec usual = usual_side(own.tally, recount.standings[shift.rival].tally)
+  claim (shift.cause == :other_rules) == (shift.now != usual)
+
+  // The old module isn't blamed for an order that it had right.
+  claim if shift.was == usual {
+    shift.cause != :late_failures and shift.cause != :sheet_order
   }
 
   spec athlete = recount.standings.find(own) else 0
