@@ -33,7 +33,7 @@
   characters.
 - Going from 5 to =5 counts as a changed place. An athlete who passes one rival and is passed by
   another, and so ends alone in the same place, isn't listed.
-- Failures above the best height are blamed only if two old numbers would compare differently without
-  them. In the totals, a place that changed for two causes is counted under both.
+- In the totals, a place that changed for two causes is counted under both. So a tie that the old
+  module left in the order of the sheet, and that an added rule breaks the other way, counts under each.
 - The old module has no cutoffs, so "now qualifies" compares with the same cutoff on the old places.
 - Athletes who share a place are listed in the order of the sheet.

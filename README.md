@@ -69,9 +69,10 @@ Either cutoff makes it a qualification round, which has no jump-off. An athlete 
 - Every changed place is found once, and no other is. Its rivals are exactly the athletes whom the
   old and new places put on different sides of it, each once and with the right sides. There's at
   least one, they all cleared the same height as the athlete, and they add up to the whole move.
-- Late failures are blamed exactly when two athletes would compare differently by the old rules
-  without them, and the sheet's order exactly when they're equal by those rules either way. Under
-  the default tie rules nothing else is blamed, and late failures are whenever two athletes swap.
+- Whenever two athletes change order, a cause is blamed. The old module is blamed exactly when its
+  order isn't the one that the default tie rules give: for late failures if they changed how the two
+  old numbers compare, and otherwise for the sheet's order. The supplied rules are blamed exactly
+  when they order the two differently from the default ones.
 - The number of late failures, the number on the whole card, and the heights that an explanation
   picks to quote are the card's own. No height at or below the best is picked.
 - Each recount that's added to the totals raises them by just what it holds. A move across the cutoff
@@ -80,7 +81,8 @@ Either cutoff makes it a qualification round, which has no jump-off. An athlete 
 
 The proofs start after Python has read the sheet, and stop before anything is put into words. They
 don't rule out a crash. They take as given which marks are jumps, which count each tie rule names,
-and the library's view of which names are the same and which characters are controls.
+which total each cause goes under, and the library's view of which names are the same and which
+characters are controls.
 
 **Checked on every run:** the old module's places are the ones that the cards give by the old rules,
 which the proofs about changed places rely on, and `compare` can read back each sheet that it

@@ -16,8 +16,23 @@ pub table Cause | words: Str {
   other_rules   | "tie rules that differ from the old ones"
 }
 
+// There can be two: one of the old module's faults, and the supplied rules.
+pub data Causes {
+  late_failures: Bool = false,
+  sheet_order: Bool = false,
+  other_rules: Bool = false,
+}
+
+pub fn Causes.has(self, cause: Cause) -> Bool {
+  match cause {
+    :late_failures => @late_failures
+    :sheet_order => @sheet_order
+    :other_rules => @other_rules
+  }
+}
+
 // A rival whom the athlete no longer stands beside as before. `rival` is an index of the standings.
-pub data Shift { rival: Int, was: Side, now: Side, cause: Cause }
+pub data Shift { rival: Int, was: Side, now: Side, causes: Causes }
 
 // `athlete` is an index of the standings.
 pub data Change { athlete: Int, shifts: List<Shift> }
@@ -56,7 +71,7 @@ spec fn is_true_shift(shift: Shift, own: Standing, standings: [Standing]) -> Boo
   standings.get(shift.rival) is some(other)
     and shift.was == side_by_place(own.old_place, other.old_place)
     and shift.now == side_by_place(own.place.number, other.place.number)
-    and is_cause(shift.cause, own, other)
+    and are_causes(shift.causes, own, other, shift.was, shift.now)
 }
 
 // Each rival who shifted is named once, in the order of the sheet, and nobody else is.
@@ -124,7 +139,7 @@ fn shifts(recount: Recount, athlete: Int) -> List<Shift> {
     }
 
     if was != now {
-      found.push(Shift { rival, was, now, cause: cause(own, other) })
+      found.push(Shift { rival, was, now, causes: causes(own, other, was, now) })
     }
   }
 
@@ -212,29 +227,35 @@ proof fn old_places_follow_the_old_order(standings: [Standing], a: Int, b: Int) 
 
 // Failures only enter the old comparison between athletes who are level on height and on jumps at
 // it.
-spec fn is_cause(cause: Cause, own: Standing, other: Standing) -> Bool {
+spec fn are_causes(found: Causes, own: Standing, other: Standing, was: Side, now: Side) -> Bool {
   came_to_failures =
     own.tally.best == other.tally.best and own.tally.jumps_at_best == other.tally.jumps_at_best
   fair_gap = own.tally.failures - other.tally.failures
   old_gap = fair_gap + own.late_failures - other.late_failures
   compare_alike = (fair_gap < 0) == (old_gap < 0) and (fair_gap > 0) == (old_gap > 0)
-  (cause == :late_failures) == (came_to_failures and not compare_alike)
-    and (cause == :sheet_order) == (came_to_failures and fair_gap == 0 and old_gap == 0)
+  usual = usual_side(own.tally, other.tally)
+  found.late_failures == (came_to_failures and not compare_alike and was != usual)
+    and found.sheet_order == (came_to_failures and fair_gap == 0 and old_gap == 0)
+    and found.other_rules == (now != usual)
 }
 
-// Blames the late failures exactly when the old numbers would compare differently without them.
-fn cause(own: Standing, other: Standing) -> Cause {
-  claim is_cause(result, own, other)
-  claim if result == :late_failures {
+// The old module answers for the step from its order to that of the usual rules, and the supplied
+// rules for the step from there to the new order.
+fn causes(own: Standing, other: Standing, was: Side, now: Side) -> Causes {
+  claim are_causes(result, own, other, was, now)
+  claim if result.late_failures {
     own.tally.best == other.tally.best
       and own.tally.jumps_at_best == other.tally.jumps_at_best
       and own.late_failures != other.late_failures
   }
 
-  with_them = side(old_tally(own), old_tally(other), usual_rules)
-  without_them = side(own.tally, other.tally, usual_rules)
-  if with_them != without_them { return :late_failures }
-  if with_them == :level { :sheet_order } else { :other_rules }
+  by_old_number = side(old_tally(own), old_tally(other), usual_rules)
+  usual = side(own.tally, other.tally, usual_rules)
+  Causes {
+    late_failures: by_old_number != usual and was != usual,
+    sheet_order: by_old_number == :level and usual == :level,
+    other_rules: now != usual,
+  }
 }
 
 // Where the old module would put an athlete if it had neither of its faults.
@@ -251,20 +272,21 @@ pub proof fn blame_is_fair(recount: Recount, own: Standing, shift: Shift) {
   // Nobody changes order with an athlete who cleared another height.
   claim recount.standings[shift.rival].tally.best == own.tally.best
 
+  // Something is always blamed.
+  claim shift.causes != Causes {}
+
   // Under the usual rules, only the old module's two faults are blamed, and whenever the recount
   // turns two athletes around, it says that late failures had them the wrong way.
   claim if recount.format.rules == usual_rules {
-    shift.cause != :other_rules and (shift.now == :level or shift.cause == :late_failures)
+    not shift.causes.other_rules and (shift.now == :level or shift.causes.late_failures)
   }
 
   // The supplied rules are blamed exactly when the usual ones would put the two another way.
   spec usual = usual_side(own.tally, recount.standings[shift.rival].tally)
-  claim (shift.cause == :other_rules) == (shift.now != usual)
+  claim shift.causes.other_rules == (shift.now != usual)
 
-  // The old module isn't blamed for an order that it had right.
-  claim if shift.was == usual {
-    shift.cause != :late_failures and shift.cause != :sheet_order
-  }
+  // The old module is blamed exactly when it had them another way than the usual rules do.
+  claim (shift.causes.late_failures or shift.causes.sheet_order) == (shift.was != usual)
 
   spec athlete = recount.standings.find(own) else 0
   old_places_follow_the_old_order(recount.standings, athlete, shift.rival)

@@ -12,9 +12,15 @@ fn changes_of(cards: [Str], rules: [Rule] = usual_rules) -> List<Change> {
 
 // The changes when the first two athletes are the only ones to move.
 fn pair(was: (Side, Side), now: (Side, Side), cause: Cause) -> List<Change> {
+  causes = Causes {
+    late_failures: cause == :late_failures,
+    sheet_order: cause == :sheet_order,
+    other_rules: cause == :other_rules,
+  }
+
   [
-    Change { athlete: 0, shifts: [Shift { rival: 1, was: was.0, now: now.0, cause }] },
-    Change { athlete: 1, shifts: [Shift { rival: 0, was: was.1, now: now.1, cause }] },
+    Change { athlete: 0, shifts: [Shift { rival: 1, was: was.0, now: now.0, causes }] },
+    Change { athlete: 1, shifts: [Shift { rival: 0, was: was.1, now: now.1, causes }] },
   ]
 }
 

@@ -47,7 +47,7 @@ fn old_reason(own: Standing, other: Standing, shift: Shift) -> Text {
     some(rule) => "{counts(mine, theirs, rule)}."
   }
 
-  if shift.cause != :late_failures { return decided }
+  if not shift.causes.late_failures { return decided }
   "{decided}\n         Of those, {late(own)} against {late(other)} were above {own.tally.best}, and shouldn't have mattered."
 }
 

@@ -124,6 +124,7 @@ test "no competitions, or no athletes, exits with 2" with scenarios {
 
 const formats: List<(Text, Supplied)> = [
   ("--ties at-best,failures", Supplied {}),
+  ("--ties at-best,failures,jumps", Supplied { rules: ["at-best", "failures", "jumps"] }),
   ("--ties none --share-first", Supplied { rules: [], shares_first: true }),
   ("--ties jumps,at-best --top 4", Supplied { rules: ["jumps", "at-best"], top: 4 }),
   ("--ties failures --standard 2.29", Supplied { rules: ["failures"], standard: "2.29" }),

@@ -136,7 +136,7 @@ test "what's printed matches a plain model" (
 }
 
 // The second opinion here is the old module's own, on the same cards with the finishes erased.
-test "late failures are blamed exactly when erasing them changes how the old numbers compare" (
+test "the causes agree with how the old numbers compare once the late failures are erased" (
   field: List<Athlete>,
   rules: List<Rule>,
 ) {
@@ -152,8 +152,11 @@ test "late failures are blamed exactly when erasing them changes how the old num
       lead_without = (
         erased.standings[change.athlete].old_score - erased.standings[shift.rival].old_score
       ).sign()
-      expect (shift.cause == :late_failures) == (lead != lead_without)
-      expect (shift.cause == :sheet_order) == (lead == 0 and lead_without == 0)
+      old_order = (other.old_place - own.old_place).sign()
+      new_order = (other.place.number - own.place.number).sign()
+      expect shift.causes.late_failures == (lead != lead_without and old_order != lead_without)
+      expect shift.causes.sheet_order == (lead == 0 and lead_without == 0)
+      expect shift.causes.other_rules == (new_order != lead_without)
       expect (shift.was == :behind) == (other.old_place < own.old_place)
       expect (shift.now == :behind) == (other.place.number < own.place.number)
       expect (shift.now == :level) == (other.place.number == own.place.number)

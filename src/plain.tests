@@ -117,8 +117,16 @@ fn Model.rivals(self, own: Row) -> List<Row> {
   @placed.filter(other => was(own, other) != now(own, other))
 }
 
+fn by_usual_rules(own: Row, other: Row) -> Str {
+  if own.count("at-best") != other.count("at-best") {
+    return side(own.count("at-best"), other.count("at-best"))
+  }
+
+  side(own.count("failures"), other.count("failures"))
+}
+
 fn blames_late_failures(own: Row, other: Row) -> Bool {
-  own.count("at-best") == other.count("at-best")
+  was(own, other) != by_usual_rules(own, other)
     and side(own.all_failures(), other.all_failures())
       != side(own.count("failures"), other.count("failures"))
 }
@@ -205,10 +213,13 @@ pub fn heading(supplied: Supplied) -> Text {
   text
 }
 
-fn cause(own: Row, other: Row) -> Str {
-  if blames_late_failures(own, other) { return "failures above the best height" }
-  if own.old_key() == other.old_key() { return "ties left in the order of the sheet" }
-  "tie rules that differ from the old ones"
+fn blames(own: Row, other: Row, cause: Str) -> Bool {
+  match cause {
+    "failures above the best height" => blames_late_failures(own, other)
+    "ties left in the order of the sheet" =>
+      own.old_key() == other.old_key() and by_usual_rules(own, other) == "level with"
+    else => now(own, other) != by_usual_rules(own, other)
+  }
 }
 
 pub fn totals(models: [Model], supplied: Supplied) -> Text {
@@ -226,7 +237,7 @@ pub fn totals(models: [Model], supplied: Supplied) -> Text {
   ]
   for blamed in causes {
     count = models.sum(each => {
-      each.changed().count(own => each.rivals(own).any(other => cause(own, other) == blamed))
+      each.changed().count(own => each.rivals(own).any(other => blames(own, other, blamed)))
     })
 
     rows.push(("    by {blamed}", count))

@@ -24,7 +24,7 @@ pub fn Totals.add(edit self, recount: Recount, changes: [Change]) {
     @by_cause.get(cause) is some(total)
       and total
         == ((old @by_cause).get(cause) else 0)
-          + changes.count(change => change.shifts.any(shift => shift.cause == cause))
+          + changes.count(change => change.shifts.any(shift => shift.causes.has(cause)))
   }
 
   claim @jump_offs
@@ -41,7 +41,7 @@ pub fn Totals.add(edit self, recount: Recount, changes: [Change]) {
   @changed_places += changes.size
   for cause in Cause.all {
     @by_cause.get_or_insert(cause, 0) += changes.count(
-      change => change.shifts.any(shift => shift.cause == cause)
+      change => change.shifts.any(shift => shift.causes.has(cause))
     )
   }
 
