@@ -13,6 +13,13 @@ test "the lowest and highest heights cross from Python exactly" {
   expect read("A,0.01,9.99\nAda,o,o")[0].card.marks.map(mark => "{mark.height}") == ["0.01", "9.99"]
 }
 
+test "a first row that starts with a height is rejected" {
+  expect read("\n2.20,2.25,2.29,2.32\nAda,o,o,xxx\nBea,o,xxx") fails BadSheet {
+    line: 2,
+    message: "the first column is for names, so 2.20 needs a heading before it, as in Athlete,2.20",
+  }
+}
+
 test "the old module's complaints are passed on" {
   expect read("A,2.00\nAda,y") fails BadSheet {
     line: 2,
