@@ -1,4 +1,5 @@
 // These call the real Python module.
+import ./cards { Height }
 import ./helpers { marks_of }
 
 test "cards come back with their old numbers and places" {
@@ -17,6 +18,28 @@ test "a first row that starts with a height is rejected" {
   expect read("\n2.20,2.25,2.29,2.32\nAda,o,o,xxx\nBea,o,xxx") fails BadSheet {
     line: 2,
     message: "the first column is for names, so 2.20 needs a heading before it, as in Athlete,2.20",
+  }
+}
+
+test "no mark is credited to another height than its own, however the first row starts" (
+  drawn: List<Height>,
+  unreached: u8,
+  drops_zeros: Bool,
+) {
+  var heights = ([Height.units(200)] + drawn).sorted()
+  heights.dedup()
+  cleared = heights[..heights.size - Int(unreached) % heights.size]
+  written = heights.map(height => {
+    if drops_zeros { "{height.text().without_trailing_zeros()}" } else { "{height}" }
+  })
+
+  rest = "{written.join(",")}\nAda{",o".repeat(cleared.size)}"
+  for heading in ["Athlete,", ",", "Group 1,", "2024,"] {
+    expect read("{heading}{rest}")[0].card.marks.map(mark => mark.height) == cleared
+  }
+
+  for start in ["", " ", "\u{feff}", ",,\r\n"] {
+    expect read("{start}{rest}") fails BadSheet { .. }
   }
 }
 
