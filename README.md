@@ -35,6 +35,7 @@ The exit code is 1 for a rejected sheet, and 2 for a wrong option or a file that
 
 ## The sheet
 A sheet is CSV in UTF-8, with rising heights in metres across the top, and a row for each athlete.
+The first column holds the names, and its heading may be anything but a height.
 The marks are `o` cleared, `x` failed, `-` passed and `r` retired. A blank cell is a skipped height.
 
     Athlete,2.20,2.25,2.29,2.32,2.35

@@ -1,4 +1,4 @@
-"""The Python side of old_module.stet. It only converts types, so the old module runs as it is."""
+"""The Python side of old_module.stet. The old module runs as it is, faults included."""
 
 from decimal import Decimal
 
@@ -15,6 +15,7 @@ OUTCOMES = {
 
 def results(sheet):
     try:
+        _check_name_heading(sheet)
         cards = highjump.read_cards(sheet)
     except highjump.SheetError as error:
         raise BadSheet(error.line, error.message) from error
@@ -22,6 +23,27 @@ def results(sheet):
         OldResult(card.line, card.name, _marks(card), highjump.score(card), place)
         for card, place in zip(cards, highjump.places(cards))
     ]
+
+
+def _check_name_heading(sheet):
+    """The old module skips the first cell, so a height there would move every mark up a height."""
+    rows = highjump._read_rows(sheet)
+    if not rows:
+        return
+    line, (first, *_) = rows[0]
+    if _is_height(first):
+        raise highjump.SheetError(
+            line,
+            f"the first column is for names, so {first} needs a heading before it, as in Athlete,{first}",
+        )
+
+
+def _is_height(cell):
+    try:
+        highjump._read_heights(1, ["Athlete", cell])
+    except highjump.SheetError:
+        return False
+    return True
 
 
 def _marks(card):
