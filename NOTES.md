@@ -11,6 +11,14 @@
   mark at all is rejected. Sheets that fill unused cells with dashes have to leave them blank.
 - **What did the old module do with equal numbers?** The spec gives shared places to the new
   version, so the old one leaves such athletes in the order of the sheet.
+- **Should an unfinished card be rejected?** Here a card may stop short of three failures with no
+  `r`, and the athlete is taken to have stopped. So a file that's cut short gives places with no
+  warning: a last `xxo` cut to `xx` loses that clearance. Rejecting such cards would catch most of
+  that, but would also reject a winner's card that just ends on a clearance.
+- **When are two names the same athlete?** Here, only when they differ in case or in how an accent
+  was typed. So a card that's entered again with a doubled, no-break or zero-width space in the name
+  counts as a second athlete, and can push someone past the cutoff. Ignoring spacing would catch
+  that, though not a misspelling. Two real namesakes have to be told apart by hand.
 
 ## Rules that must always hold
 1. Failures above an athlete's best cleared height never affect a tie-break.
@@ -24,7 +32,6 @@
 
 ## Other rules that a user would notice
 - One bad card rejects the whole sheet. The first fault found is reported, with its line.
-- A card may stop short of three failures with no `r`. The athlete is taken to have stopped.
 - Failures carry over a blank cell just as over a pass, so `x` means the same as `x-`.
 - A height has one digit of metres and up to two decimals, so one typed in centimetres is rejected.
 - Marks may be in either case, and a pass may also be an en dash, an em dash or a minus sign.
@@ -34,6 +41,9 @@
 - Going from 5 to =5 counts as a changed place. An athlete who passes one rival and is passed by
   another, and so ends alone in the same place, isn't listed.
 - In the totals, a place that changed for two causes is counted under both. So a tie that the old
-  module left in the order of the sheet, and that an added rule breaks the other way, counts under each.
+  module left in the order of the sheet, and that an added rule breaks the other way, counts under
+  each.
 - The old module has no cutoffs, so "now qualifies" compares with the same cutoff on the old places.
+- An option that's given twice takes its last value, so all the tie rules go in one `--ties`. A rule
+  that's repeated there changes no place.
 - Athletes who share a place are listed in the order of the sheet.

@@ -31,7 +31,8 @@ explanations like this one, in which the athlete's number comes before the rival
 Everyone who jumps until they're out has exactly three failures above their best. So the old number
 only goes wrong beside an athlete who retired or stopped early.
 
-The exit code is 1 for a rejected sheet, and 2 for a wrong option or a file that can't be read.
+The exit code is 1 for a rejected sheet, 2 for a wrong option or a file that can't be read, and 101
+if the output can't be written.
 
 ## The sheet
 A sheet is CSV in UTF-8, with rising heights in metres across the top, and a row for each athlete.
@@ -58,7 +59,8 @@ Either cutoff makes it a qualification round, which has no jump-off. An athlete 
 - A card is rejected exactly when it continues after three consecutive failures or a retirement, or
   goes back to a height that's over.
 - A sheet that Python can read is rejected exactly when it has such a card, a repeated name or a
-  control character in a name. Then `recount` prints no results, and exits with 1.
+  control character in a name. Then `recount` prints no results, and exits with 1. Names that differ
+  in their inner spaces or in invisible characters don't count as repeated.
 - Otherwise every athlete is in the recount once, with their own card. Those who cleared a height
   keep their own old number and old place.
 - Nothing above an athlete's best height affects anyone's place or qualification.
@@ -95,4 +97,5 @@ including which number goes where in an explanation. The whole output of `recoun
 compared with a plain model, src/plain.tests, which works from the sheet's letters alone. Causes are
 also compared with the old module's own numbers for the same cards with the late failures erased.
 
-Time and output grow with the square of the field. 10,000 athletes take about four seconds.
+Time, memory and output grow with the square of the field. 10,000 generated athletes take about four
+seconds and 330 MB. The worst case is one large tie: 5,000 equals take five seconds and 1.2 GB.
