@@ -1,20 +1,6 @@
 # Notes
 
 ## Open questions
-- **How are the tie rules supplied?** The spec doesn't list them. They're named on the command line,
-  in order. The default is the usual countback: fewest jumps at the best height, then fewest
-  failures up to and including it.
-- **Which ties go to a jump-off?** Only a tie for first place, and not in a qualification round or
-  when the organizers say that first place is shared. A jump-off's own jumps aren't on the cards,
-  so its result can't be entered.
-- **Does a pass after the third failure continue a card?** Here it does, as does a retirement: any
-  mark at all is rejected. Sheets that fill unused cells with dashes have to leave them blank.
-- **What did the old module do with equal numbers?** The spec gives shared places to the new
-  version, so the old one leaves such athletes in the order of the sheet.
-- **Should an unfinished card be rejected?** Here a card may stop short of three failures with no
-  `r`, and the athlete is taken to have stopped. So a file that's cut short gives places with no
-  warning: a last `xxo` cut to `xx` loses that clearance. Rejecting such cards would catch most of
-  that, but would also reject a winner's card that just ends on a clearance.
 - **When are two names the same athlete?** Here, only when they differ in case or in how an accent
   was typed. So a card that's entered again with a doubled, no-break or zero-width space in the name
   counts as a second athlete, and can push someone past the cutoff. Ignoring spacing would catch
@@ -31,6 +17,15 @@
 7. Every generated competition is valid.
 
 ## Other rules that a user would notice
+- Tie rules are named on the command line, in order. The default is the usual countback: fewest
+  jumps at the best height, then fewest failures up to and including it. A rule that's repeated
+  within one `--ties` is accepted, and changes no place.
+- Only a tie for first place in a final goes to a jump-off, unless first place is shared. A
+  jump-off's own jumps aren't on the cards, so its result can't be entered.
+- Any mark after the third failure or a retirement, even a pass, rejects the sheet. So unused cells
+  have to be blank, and not filled with dashes.
+- The old module leaves equal numbers in the order of the sheet.
+- A card may stop short of three failures with no `r`, and the athlete is taken to have stopped.
 - One bad card rejects the whole sheet. The first fault found is reported, with its line.
 - Failures carry over a blank cell just as over a pass, so `x` means the same as `x-`.
 - A height has one digit of metres and up to two decimals, so one typed in centimetres is rejected.
@@ -44,6 +39,5 @@
   module left in the order of the sheet, and that an added rule breaks the other way, counts under
   each.
 - The old module has no cutoffs, so "now qualifies" compares with the same cutoff on the old places.
-- An option that's given twice takes its last value, so all the tie rules go in one `--ties`. A rule
-  that's repeated there changes no place.
+- An option that's given twice takes its last value, so all the tie rules go in one `--ties`.
 - Athletes who share a place are listed in the order of the sheet.

@@ -43,6 +43,9 @@ The marks are `o` cleared, `x` failed, `-` passed and `r` retired. A blank cell 
     Dario Conti,xo,xo,o,o,r
     Emil Novak,o,xo,o,x-,xx
 
+Two mistakes can't be caught. A file that's cut short can't be told from an athlete who stopped, so
+a last `xxo` that's cut to `xx` loses its clearance. And a misspelled name counts as another athlete.
+
 ## Ties and cutoffs
 | Option | What it does |
 |-|-|
