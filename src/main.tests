@@ -25,6 +25,51 @@ test "a rejected sheet exits with 1, and prints no places" with scenarios {
   })
 }
 
+test "a card entered again with other spaces or invisible characters is rejected" with scenarios {
+  with_tool(() => {
+    start = "Athlete,2.20,2.25,2.29\n"
+    for (options, cards, complaint) in [
+      (
+        " --top 2",
+        "Ada Berg,o,o,xxx\nBea Cole,xo,o,xxx\nAda\u{a0}Berg,o,o,xxx\n",
+        "line 4: Ada\u{a0}Berg already has a card on line 2",
+      ),
+      (
+        "",
+        "ADA  BERG,o,o,xxx\nBea Cole,xo,o,xxx\nAda Berg,xxx\n",
+        "line 4: Ada Berg already has a card on line 2",
+      ),
+      (
+        "",
+        "Ada Berg,o,o,xxx\n\u{200b} Ada \u{200b} Be\u{ad}rg,o,xxx\n",
+        "line 3: \u{200b} Ada \u{200b} Be\u{ad}rg already has a card on line 2",
+      ),
+      ("", "Ada Berg,o,o,xxx\n\u{200b},o,xxx\n", "line 3: the card has no name"),
+    ] {
+      expect run_command("recount -{options}", input: "{start}{cards}")
+        == CommandResult { exit_code: 1, stderr: "highjump: {complaint}\n" }
+    }
+  })
+}
+
+test "a space differs from no space, and names are printed as they were typed" with scenarios {
+  with_tool(() => {
+    input = "Athlete,2.20,2.25,2.29\nLi Na,o,o,xxx\nLina,o,xxx\nAda\u{a0}Berg,xo,xxx\n"
+    stdout = """
+      Ties: fewest jumps at the best height, then fewest failures up to the best height.
+
+      Place  Athlete   Best  2.20  2.25  2.29  Old place  Old number
+          1  Li Na     2.25  o     o     xxx   1          22589996
+          2  Lina      2.20  o     xxx         2          22089996
+          3  Ada\u{a0}Berg  2.20  xo    xxx         3          22079995
+
+      No place changed.
+
+      """
+    expect run_command("recount -", input: input) == CommandResult { exit_code: 0, stdout }
+  })
+}
+
 test "a missing file or an unknown rule exits with 2" with scenarios {
   with_tool(() => {
     expect run_command("recount x")
