@@ -1,4 +1,6 @@
 // These call the real Python module.
+import random { Rng }
+import unicode
 import ./cards { Height }
 import ./helpers { marks_of }
 
@@ -78,6 +80,125 @@ test "an athlete has one card" {
   expect read("A,2.00\nAda,o\nBea,o\nADA,xo") fails BadSheet {
     line: 4,
     message: "ADA already has a card on line 2",
+  }
+}
+
+// These two lists are written out from Unicode's, so that they don't depend on the library. They
+// leave out the control characters and the marks that change the direction of text.
+const spaces = chars_in([
+  (0x20, 0x20),
+  (0xa0, 0xa0),
+  (0x1680, 0x1680),
+  (0x2000, 0x200a),
+  (0x202f, 0x202f),
+  (0x205f, 0x205f),
+  (0x3000, 0x3000),
+])
+
+const invisibles = chars_in([
+  (0xad, 0xad),
+  (0x34f, 0x34f),
+  (0x115f, 0x1160),
+  (0x17b4, 0x17b5),
+  (0x180b, 0x180f),
+  (0x200b, 0x200d),
+  (0x2060, 0x2065),
+  (0x206a, 0x206f),
+  (0x3164, 0x3164),
+  (0xfe00, 0xfe0f),
+  (0xfeff, 0xfeff),
+  (0xffa0, 0xffa0),
+  (0xfff0, 0xfff8),
+  (0x1bca0, 0x1bca3),
+  (0x1d173, 0x1d17a),
+  (0xe0000, 0xe0fff),
+])
+
+// Returns a list for each range, so that a draw can favor the short ranges.
+fn chars_in(ranges: [(u32, u32)]) -> List<List<Char>> {
+  var groups = List<List<Char>>()
+  for (first, last) in ranges {
+    var group = List<Char>()
+    for code in first..=last { group.push(Char.of(code) else panic("a typo")) }
+    groups.push(group)
+  }
+
+  groups
+}
+
+fn draw_char(groups: [List<Char>], edit rng: Rng) -> Char {
+  group = groups[rng.below(groups.size)]
+  group[rng.below(group.size)]
+}
+
+// Types the same name in another way. An invisible character may even part a letter from its
+// accent.
+fn retype(name: Str, edit rng: Rng) -> Text {
+  cased = [name, unicode.upper(name), unicode.lower(name)][rng.below(3)]
+  accented = if rng.chance(0.5) { unicode.nfd(cased) } else { unicode.nfc(cased) }
+  var typed = ""
+  for char in "{" ".repeat(rng.below(2))}{accented}{" ".repeat(rng.below(2))}".chars {
+    for _ in 0..if char == ' ' { rng.between(1, 3) } else { 1 } {
+      while rng.chance(0.2) { typed.push_char(draw_char(invisibles, edit rng)) }
+      typed.push_char(if char == ' ' { draw_char(spaces, edit rng) } else { char })
+    }
+  }
+
+  while rng.chance(0.2) { typed.push_char(draw_char(invisibles, edit rng)) }
+  typed
+}
+
+// No two of these are the same athlete, and the first is nobody.
+const athletes: List<Text> = [
+  "", "Li Na", "Lina", "Lin A", "Li-Na", "Na Li", "Li Na 2", "Li Na ²", "Béa Cole", "Bea Cole",
+  "Lê Thị Huệ", "Lê Thị Huê", "Jo Strauß", "Νίκος", "우 상혁", "우상혁",
+]
+
+test "a sheet is rejected just when an athlete is on it twice or has no name, however it's typed" (
+  seed: Int,
+) {
+  var rng = random.new(seed)
+  for _ in 0..10 {
+    var field = List<Text>(), typed = List<Text>(), fault: BadSheet? = none
+    for at in 0..rng.between(1, 7) {
+      athlete = athletes[rng.below(athletes.size)]
+      name = unicode.trim(retype(athlete, edit rng))
+      if athlete == "" {
+        fault = BadSheet { line: at + 2, message: "the card has no name" }
+      } else if field.find(athlete) is some(first) {
+        fault = BadSheet { line: at + 2, message: "{name} already has a card on line {first + 2}" }
+      }
+
+      field.push(athlete)
+      typed.push(name)
+      if fault is not none { break }
+    }
+
+    entries = read("A,2.00\n{typed.map(name => "{name},o\n").join("")}") catch e {
+      expect fault == e
+      continue
+    }
+
+    expect fault is none and entries.map(entry => entry.card.name) == typed
+  }
+}
+
+test "every invisible character is ignored, and every kind of space is a space" {
+  unseen = Text.from_chars(invisibles.flat_map(group => group))
+  blank = Text.from_chars(spaces.flat_map(group => group))
+  expect read("A,2.00\nLi Na,o\nL{unseen}i{blank}Na,o") fails BadSheet { line: 3, .. }
+  expect read("A,2.00\n{unseen}{blank}{unseen},o") fails BadSheet {
+    line: 2,
+    message: "the card has no name",
+  }
+}
+
+test "a control character is reported as one, even if it's also a space or invisible" {
+  control = each("\t", "\u{85}", "\u{2028}", "\u{61c}", "\u{200e}", "\u{202e}", "\u{2066}")
+  name = each("Ada{control} Berg", "\u{200b}{control}\u{200b}")
+  expect read("A,2.00\nAda Berg,o\n{name},o") fails BadSheet {
+    line: 3,
+    message: "the name has a control character",
   }
 }
 
