@@ -1,10 +1,10 @@
 # Notes
 
 ## Open questions
-- **When are two names the same athlete?** Here, only when they differ in case or in how an accent
-  was typed. So a card that's entered again with a doubled, no-break or zero-width space in the name
-  counts as a second athlete, and can push someone past the cutoff. Ignoring spacing would catch
-  that, though not a misspelling. Two real namesakes have to be told apart by hand.
+- **Should the Turkish İ and ı match i and I?** Case follows Unicode's default rules, which pair i
+  with I. So `IŞIK` and `Işık` count as two athletes, as do `İPEK` and `ipek`, though in Turkish
+  they differ only in case. Treating all four letters as one would catch that, but would also reject
+  a sheet with two athletes whose names differ only by that dot.
 
 ## Rules that must always hold
 1. Failures above an athlete's best cleared height never affect a tie-break.
@@ -15,6 +15,8 @@
 5. A cutoff never splits athletes who are equal, and never takes one over another who placed better.
 6. Every changed place is explained from the cards, and the explanation accounts for the whole move.
 7. Every generated competition is valid.
+8. No sheet is ranked with two names that differ only in case, in how an accent was typed, in the
+   kind or number of spaces between words, or in invisible characters.
 
 ## Other rules that a user would notice
 - Tie rules are named on the command line, in order. The default is the usual countback: fewest
@@ -31,8 +33,10 @@
 - A height has one digit of metres and up to two decimals, so one typed in centimetres is rejected.
 - Marks may be in either case, and a pass may also be an en dash, an em dash or a minus sign.
   Blank rows are ignored, and a line may end with LF, CR LF or CR alone.
-- A sheet needs a height and a card. Names have to differ by more than case, and have no control
-  characters.
+- A sheet needs a height and a card. Two real namesakes have to be told apart by hand.
+- A name can't have a control character. That includes a tab inside it and a mark that changes the
+  direction of text, though one is a kind of space and the other is invisible.
+- A row that holds only invisible characters isn't blank, so it's rejected as a card with no name.
 - Going from 5 to =5 counts as a changed place. An athlete who passes one rival and is passed by
   another, and so ends alone in the same place, isn't listed.
 - In the totals, a place that changed for two causes is counted under both. So a tie that the old

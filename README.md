@@ -43,6 +43,11 @@ The marks are `o` cleared, `x` failed, `-` passed and `r` retired. A blank cell 
     Dario Conti,xo,xo,o,o,r
     Emil Novak,o,xo,o,x-,xx
 
+A sheet is rejected if a name is on it twice. Names are printed as they were typed, but compared
+without regard to case, to how an accent was typed, or to invisible characters (those that Unicode
+calls default ignorable). Any run of spaces of any kind then counts as one space, and those at either
+end don't count. A name with nothing left is rejected. Li Na and Lina are two athletes.
+
 Two mistakes can't be caught. A file that's cut short can't be told from an athlete who stopped, so
 a last `xxo` that's cut to `xx` loses its clearance. And a misspelled name counts as another athlete.
 
@@ -61,9 +66,9 @@ Either cutoff makes it a qualification round, which has no jump-off. An athlete 
 **Proved,** of the names, marks, old numbers and old places that Python hands over:
 - A card is rejected exactly when it continues after three consecutive failures or a retirement, or
   goes back to a height that's over.
-- A sheet that Python can read is rejected exactly when it has such a card, a repeated name or a
-  control character in a name. Then `recount` prints no results, and exits with 1. Names that differ
-  in their inner spaces or in invisible characters don't count as repeated.
+- A sheet that Python can read is rejected exactly when it has such a card, a repeated or empty
+  name, or a control character in a name. Then `recount` prints no results, and exits with 1. Which
+  names count as the same, or as empty, is only tested.
 - Otherwise every athlete is in the recount once, with their own card. Those who cleared a height
   keep their own old number and old place.
 - Nothing above an athlete's best height affects anyone's place or qualification.
@@ -87,8 +92,7 @@ Either cutoff makes it a qualification round, which has no jump-off. An athlete 
 
 The proofs start after Python has read the sheet, and stop before anything is put into words. They
 don't rule out a crash. They take as given which marks are jumps, which count each tie rule names,
-which total each cause goes under, and the library's view of which names are the same and which
-characters are controls.
+which total each cause goes under, and the library's view of which characters are controls.
 
 **Checked on every run:** the old module's places are the ones that the cards give by the old rules,
 which the proofs about changed places rely on, and `compare` can read back each sheet that it
@@ -99,6 +103,8 @@ which competitions `compare` adds up; that generated cards are finished; and all
 including which number goes where in an explanation. The whole output of `recount` and `compare` is
 compared with a plain model, src/plain.tests, which works from the sheet's letters alone. Causes are
 also compared with the old module's own numbers for the same cards with the late failures erased.
+Names are tested on drawn sheets of known athletes, retyped with other case, accents, spaces and
+invisible characters.
 
 Time, memory and output grow with the square of the field. 10,000 generated athletes take about four
 seconds and 330 MB. The worst case is one large tie: 5,000 equals take five seconds and 1.2 GB.

@@ -16,13 +16,19 @@ pub fn decode(bytes: [u8]) -> Str {
   fail BadSheet { line: at + 1, message: "the text isn't UTF-8" }
 }
 
+// Two names are the same athlete if they have the same key. It's empty if a name shows nothing.
+fn athlete_key(name: Str) -> Text {
+  // Invisible characters go first, since one can split a run of spaces or an accented letter.
+  visible = Text.from_chars(name.chars.filter(char => not unicode.is_default_ignorable(char)))
+  unicode.name_key(unicode.words(visible).join(" "))
+}
+
 spec fn is_acceptable(found: [OldResult]) -> Bool {
   every at, each in found {
     is_legal(each.marks)
       and not each.name.chars.any(char => char.is_unsafe_to_print())
-      and every earlier in 0..at {
-        unicode.name_key(found[earlier].name) != unicode.name_key(each.name)
-      }
+      and not athlete_key(each.name).is_empty()
+      and every earlier in 0..at { athlete_key(found[earlier].name) != athlete_key(each.name) }
   }
 }
 
@@ -48,9 +54,9 @@ pub fn read(text: Str) -> List<Entry> {
   var entries = List<Entry>(), name_lines = Map<Text, Int>()
   for at, found in results {
     invariant is_acceptable(results[..at]) and is_copy(entries, results[..at])
-    invariant every done in 0..at { name_lines.has(unicode.name_key(results[done].name)) }
+    invariant every done in 0..at { name_lines.has(athlete_key(results[done].name)) }
     invariant every key, _ in name_lines {
-      any done in 0..at { unicode.name_key(results[done].name) == key }
+      any done in 0..at { athlete_key(results[done].name) == key }
     }
 
     line = found.line
@@ -59,7 +65,8 @@ pub fn read(text: Str) -> List<Entry> {
     }
 
     // Explanations refer to athletes by name.
-    key = unicode.name_key(found.name)
+    key = athlete_key(found.name)
+    if key.is_empty() { fail BadSheet { line, message: "the card has no name" } }
     if name_lines.get(key) is some(first_line) {
       fail BadSheet { line, message: "{found.name} already has a card on line {first_line}" }
     }
