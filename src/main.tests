@@ -79,6 +79,53 @@ test "a missing file or an unknown rule exits with 2" with scenarios {
   })
 }
 
+test "two tie rules decide in one --ties, and are refused in two" with scenarios {
+  with_tool(() => {
+    input = "Athlete,2.20,2.25,2.29\nAda,o,xo,xxx\nBea,xxo,o,xxx\n"
+    stdout = """
+      Ties: fewest jumps at the best height, then fewest failures up to the best height.
+
+      Place  Athlete  Best  2.20  2.25  2.29  Old place  Old number
+          1  Bea      2.25  xxo   o     xxx   1          22589994
+          2  Ada      2.25  o     xo    xxx   2          22579995
+
+      No place changed.
+
+      """
+    expect run_command("recount - --ties at-best,failures", input: input)
+      == CommandResult { exit_code: 0, stdout }
+    expect run_command("recount - --ties at-best,failures,at-best", input: input).stdout
+      .contains("1  Bea")
+    expect_repeated("--ties", run_command("recount - --ties at-best --ties failures", input: input))
+  })
+}
+
+fn expect_repeated(option: Str, ran: CommandResult) {
+  expect ran.exit_code == 2 and ran.stdout == ""
+  expect ran.stderr.starts_with("highjump: {option} was given twice")
+}
+
+test "no command takes any option twice, even with the same value" with scenarios {
+  field: List<Str> = ["--seed 3", "--athletes 4"]
+  format: List<Str> = ["--ties jumps", "--share-first", "--standard 2.29", "--top 8"]
+  with_tool(() => {
+    expect_repeated("--top", run_command("compare --count 2 --top 8 --top=8"))
+    for (command, options) in [
+      ("recount final.csv", format),
+      ("generate", field),
+      ("compare", field + format + ["--count 2", "--totals-only"]),
+    ] {
+      once = "{command} {options.join(" ")}"
+      expect run_command(once).exit_code == 0
+      for option in options {
+        (name, _) = option.cut(' ')
+        expect_repeated(name, run_command("{command} {option} {option}"))
+        expect_repeated(name, run_command("{once} {option.replace(" ", "=")}"))
+      }
+    }
+  })
+}
+
 // Returns the report's lines with single spaces, so that a test needn't line up its columns.
 fn lines_of(arguments: Str) -> List<Text> {
   run_command(arguments).stdout.lines().map(line => line.words().list().join(" "))
