@@ -126,6 +126,41 @@ test "no command takes any option twice, even with the same value" with scenario
   })
 }
 
+// Returns the first word of each of a help page's entries.
+fn listed_in(help: Str) -> List<Text> {
+  run_command(help).stdout
+    .lines()
+    .filter(line => line.starts_with("  "))
+    .map(line => { "{line.trim().cut(' ').0}" })
+}
+
+// An option that's added to the program has to be added here too. Several share a value.
+const samples: List<Text> = [
+  "--count 3", "--totals-only", "--seed 3", "--athletes 3", "--ties jumps,jumps", "--share-first",
+  "--standard 3", "--top 3",
+]
+
+test "a command line is refused just when it repeats an option, of any that the help lists" (
+  picks: List<(u8, Bool)>,
+) with scenarios {
+  with_tool(() => {
+    for command in listed_in("--help").filter(word => word != "-h,") {
+      names = listed_in("{command} --help").filter(word => word != "-h,")
+      var line = copy command, given = List<Text>(), repeated: Text? = none
+      for (pick, is_joined) in picks {
+        name = names[Int(pick) % names.size]
+        sample = samples.first_where(each => each.cut(' ').0 == name) else panic("no sample")
+        line.add(" {sample.replace(" ", if is_joined { "=" } else { " " })}")
+        if given.has(name) and repeated is none { repeated = name }
+        given.push(name)
+      }
+
+      ran = run_command(if command == "recount" { "{line} final.csv" } else { line })
+      if repeated is some(name) { expect_repeated(name, ran) } else { expect ran.exit_code == 0 }
+    }
+  })
+}
+
 // Returns the report's lines with single spaces, so that a test needn't line up its columns.
 fn lines_of(arguments: Str) -> List<Text> {
   run_command(arguments).stdout.lines().map(line => line.words().list().join(" "))
