@@ -17,6 +17,7 @@
 7. Every generated competition is valid.
 8. No sheet is ranked with two names that differ only in case, in how an accent was typed, in the
    kind or number of spaces between words, or in invisible characters.
+9. No option that was given is silently replaced by another.
 
 ## Other rules that a user would notice
 - Tie rules are named on the command line, in order. The default is the usual countback: fewest
@@ -43,5 +44,5 @@
   module left in the order of the sheet, and that an added rule breaks the other way, counts under
   each.
 - The old module has no cutoffs, so "now qualifies" compares with the same cutoff on the old places.
-- An option that's given twice takes its last value, so all the tie rules go in one `--ties`.
+- A repeated option is reported before any other fault in the command line, and even beside `--help`.
 - Athletes who share a place are listed in the order of the sheet.

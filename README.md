@@ -32,7 +32,8 @@ Everyone who jumps until they're out has exactly three failures above their best
 only goes wrong beside an athlete who retired or stopped early.
 
 The exit code is 1 for a rejected sheet, 2 for a wrong option or a file that can't be read, and 101
-if the output can't be written.
+if the output can't be written. An option that's given more than once is wrong, even with the same
+value, so all the tie rules go in one `--ties`.
 
 ## The sheet
 A sheet is CSV in UTF-8, with rising heights in metres across the top, and a row for each athlete.
@@ -98,13 +99,13 @@ which total each cause goes under, and the library's view of which characters ar
 which the proofs about changed places rely on, and `compare` can read back each sheet that it
 generates. The program stops if either is false.
 
-**Only tested:** the Python module, and so the reading of sheets and the old numbers; the options;
-which competitions `compare` adds up; that generated cards are finished; and all that's printed,
-including which number goes where in an explanation. The whole output of `recount` and `compare` is
-compared with a plain model, src/plain.tests, which works from the sheet's letters alone. Causes are
-also compared with the old module's own numbers for the same cards with the late failures erased.
-Names are tested on drawn sheets of known athletes, retyped with other case, accents, spaces and
-invisible characters.
+**Only tested:** the Python module, and so the reading of sheets and the old numbers; the options,
+and that none is repeated; which competitions `compare` adds up; that generated cards are finished;
+and all that's printed, including which number goes where in an explanation. The whole output of
+`recount` and `compare` is compared with a plain model, src/plain.tests, which works from the
+sheet's letters alone. Causes are also compared with the old module's own numbers for the same cards
+with the late failures erased. Names are tested on drawn sheets of known athletes, retyped with
+other case, accents, spaces and invisible characters.
 
 Time, memory and output grow with the square of the field. 10,000 generated athletes take about four
 seconds and 330 MB. The worst case is one large tie: 5,000 equals take five seconds and 1.2 GB.

@@ -129,7 +129,21 @@ fn compare(options: CompareOptions, field: FieldOptions, format: Format) {
   Console.print(totals.text(format).trim_end())
 }
 
+// cli.read's own reject_repeats lets a repeated flag through. An argument that starts with two
+// dashes is always an option, since a value like that has to be joined to its name.
+fn refuse_repeated_options() {
+  var given = Set<Text>()
+  for argument in Env.args() {
+    if argument == "--" { break }
+    name: Str = if argument == "-h" { "--help" } else { argument.cut('=').0 }
+    if name.starts_with("--") and not given.add(name) {
+      fail cli.invalid("highjump", "{system.unquoted_line(name)} was given twice")
+    }
+  }
+}
+
 fn run() {
+  refuse_repeated_options()
   match cli.read<Options>("highjump").command {
     :recount(file, supplied) => recount_sheet(file, supplied.format())
     :generate(field) => Console.print(generate.competition(field.seed, field.athletes).trim_end())

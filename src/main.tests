@@ -110,6 +110,7 @@ test "no command takes any option twice, even with the same value" with scenario
   format: List<Str> = ["--ties jumps", "--share-first", "--standard 2.29", "--top 8"]
   with_tool(() => {
     expect_repeated("--top", run_command("compare --count 2 --top 8 --top=8"))
+    expect_repeated("--help", run_command("generate -h --help"))
     for (command, options) in [
       ("recount final.csv", format),
       ("generate", field),
@@ -123,6 +124,14 @@ test "no command takes any option twice, even with the same value" with scenario
         expect_repeated(name, run_command("{once} {option.replace(" ", "=")}"))
       }
     }
+  })
+}
+
+test "a value or a file's name doesn't count as an option" with scenarios {
+  with_tool(() => {
+    expect run_command("compare --seed 3 --count 3 --top 3").exit_code == 0
+    write_file("--top", final)
+    expect run_command("recount --top 3 -- --top") == run_command("recount --top 3 final.csv")
   })
 }
 
