@@ -5,6 +5,9 @@
   with I. So `IŞIK` and `Işık` count as two athletes, as do `İPEK` and `ipek`, though in Turkish
   they differ only in case. Treating all four letters as one would catch that, but would also reject
   a sheet with two athletes whose names differ only by that dot.
+- **Should invisible characters be ignored in the names' heading too?** A first row that starts with
+  a height is rejected, but not if that cell also holds a zero-width space or the like. It's then
+  taken for the heading, and every mark moves up one height with no warning.
 
 ## Rules that must always hold
 1. Failures above an athlete's best cleared height never affect a tie-break.
