@@ -1,35 +1,44 @@
 # Notes
 
 ## Open questions
-- **Should the Turkish İ and ı match i and I?** Case follows Unicode's default rules, which pair i
-  with I. So `IŞIK` and `Işık` count as two athletes, as do `İPEK` and `ipek`, though in Turkish
-  they differ only in case. Treating all four letters as one would catch that, but would also reject
-  a sheet with two athletes whose names differ only by that dot.
-- **Should invisible characters be ignored in the names' heading too?** A first row that starts with
-  a height is rejected, but not if that cell also holds a zero-width space or the like. It's then
-  taken for the heading, and every mark moves up one height with no warning.
+- **Does an `r` place behind an `x` that goes out in the same round of a jump-off?** "Those with `r`
+  go out first" is taken to mean that it does. So `o`, `x` and `r` in one round give places 1, 2 and
+  3, and not 1, =2 and =2.
 
 ## Rules that must always hold
-1. Failures above an athlete's best cleared height never affect a tie-break.
+1. Failures above an athlete's best cleared height on the ordinary card never affect a tie-break, and
+   a jump-off's jumps never count in the tie rules.
 2. A higher clearance always beats a lower one. At the same height, the first supplied rule that
    tells two athletes apart decides.
 3. Athletes equal under every rule share a place or are marked for a jump-off, and nobody else does.
+   Only a jump-off's marks can separate them.
 4. A card that continues after three consecutive failures is rejected, and no legal card is.
 5. A cutoff never splits athletes who are equal, and never takes one over another who placed better.
 6. Every changed place is explained from the cards, and the explanation accounts for the whole move.
+   Nothing that a jump-off decided is blamed on the tie rules.
 7. Every generated competition is valid.
 8. No sheet is ranked with two names that differ only in case, in how an accent was typed, in the
    kind or number of spaces between words, or in invisible characters.
 9. No option that was given is silently replaced by another.
+10. A jump-off only orders those who tied for first. Nobody else's place changes, and none of them
+    falls behind anyone else.
+11. A jump-off that breaks its rules is rejected, and no legal one is.
 
 ## Other rules that a user would notice
 - Tie rules are named on the command line, in order. The default is the usual countback: fewest
   jumps at the best height, then fewest failures up to and including it. A rule that's repeated
   within one `--ties` is accepted, and changes no place.
-- Only a tie for first place in a final goes to a jump-off, unless first place is shared. A
-  jump-off's own jumps aren't on the cards, so its result can't be entered.
-- Any mark after the third failure or a retirement, even a pass, rejects the sheet. So unused cells
-  have to be blank, and not filled with dashes.
+- Only a tie for first place in a final goes to a jump-off, unless first place is shared.
+- A jump-off's final rounds with no marks are ignored whatever their bars, and even if nobody takes
+  part. Their headings still need a proper height.
+- A heading is a JO heading if it starts with JO and no letter follows. It needs a space before its
+  height, so `JO2.37` is rejected. The names' heading is never one.
+- A wrong bar is reported on the line of the headings, and a wrong or missing mark on the athlete's.
+- A lone athlete's `o`, in the round where all the others decline, counts toward their Best.
+- A first row whose first cell is a height is rejected, even if that cell also holds invisible
+  characters.
+- Outside a jump-off, any mark after the third failure or a retirement, even a pass, rejects the
+  sheet. So unused cells have to be blank, and not filled with dashes.
 - The old module leaves equal numbers in the order of the sheet.
 - A card may stop short of three failures with no `r`, and the athlete is taken to have stopped.
 - One bad card rejects the whole sheet. The first fault found is reported, with its line.
