@@ -37,7 +37,8 @@ value, so all the tie rules go in one `--ties`.
 
 ## The sheet
 A sheet is CSV in UTF-8, with rising heights in metres across the top, and a row for each athlete.
-The first column holds the names, and its heading may be anything but a height.
+The first column holds the names, and its heading may be anything but a height, with or without
+invisible characters.
 The marks are `o` cleared, `x` failed, `-` passed and `r` retired. A blank cell is a skipped height.
 
     Athlete,2.20,2.25,2.29,2.32,2.35
@@ -48,6 +49,9 @@ A sheet is rejected if a name is on it twice. Names are printed as they were typ
 without regard to case, to how an accent was typed, or to invisible characters (those that Unicode
 calls default ignorable). Any run of spaces of any kind then counts as one space, and those at either
 end don't count. A name with nothing left is rejected. Li Na and Lina are two athletes.
+
+Case follows Unicode's default rules, which don't pair the Turkish İ with i, or ı with I. So `IŞIK`
+and `Işık` count as two athletes, as do `İPEK` and `ipek`.
 
 Two mistakes can't be caught. A file that's cut short can't be told from an athlete who stopped, so
 a last `xxo` that's cut to `xx` loses its clearance. And a misspelled name counts as another athlete.

@@ -25,6 +25,13 @@ test "a rejected sheet exits with 1, and prints no places" with scenarios {
   })
 }
 
+test "a first row that starts with an invisible character and a height is rejected" with scenarios {
+  with_tool(() => {
+    ran = run_command("recount -", input: "\u{200b}2.20,2.25,2.29\nAda,o,xxx\nBea,xo,xxx\n")
+    expect ran.exit_code == 1 and ran.stdout == "" and ran.stderr.contains("needs a heading")
+  })
+}
+
 test "a card entered again with other spaces or invisible characters is rejected" with scenarios {
   with_tool(() => {
     start = "Athlete,2.20,2.25,2.29\n"

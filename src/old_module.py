@@ -13,9 +13,9 @@ OUTCOMES = {
 }
 
 
-def results(sheet):
+def results(sheet, invisibles):
     try:
-        _check_name_heading(sheet)
+        _check_name_heading(sheet, invisibles)
         cards = highjump.read_cards(sheet)
     except highjump.SheetError as error:
         raise BadSheet(error.line, error.message) from error
@@ -25,12 +25,13 @@ def results(sheet):
     ]
 
 
-def _check_name_heading(sheet):
+def _check_name_heading(sheet, invisibles):
     """The old module skips the first cell, so a height there would move every mark up a height."""
     rows = highjump._read_rows(sheet)
     if not rows:
         return
-    line, (first, *_) = rows[0]
+    line, (typed, *_) = rows[0]
+    first = typed.translate(str.maketrans("", "", invisibles)).strip()
     if _is_height(first):
         raise highjump.SheetError(
             line,

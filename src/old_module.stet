@@ -13,6 +13,7 @@ pub data OldResult {
 pub data BadSheet { line: Int, message: Text }
 
 pub port OldModule {
-  // The results are in the order of the sheet.
-  results(sheet: Str) readonly -> List<OldResult> fails BadSheet
+  // The results are in the order of the sheet. Python can't tell which characters are invisible, so
+  // it's given those that the sheet has.
+  results(sheet: Str, invisibles: Str) readonly -> List<OldResult> fails BadSheet
 }

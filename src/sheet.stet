@@ -43,14 +43,15 @@ spec fn is_copy(entries: [Entry], found: [OldResult]) -> Bool {
 
 // One bad card rejects the whole sheet, since leaving it out could change everyone else's place.
 pub fn read(text: Str) -> List<Entry> {
-  claim before OldModule.results(sheet) { sheet == text }
+  claim before OldModule.results(sheet, _) { sheet == text }
   claim OldModule.results.calls.size == 1
   claim if OldModule.results failed _ { fails }
-  claim every OldModule.results(_) returned found {
+  claim every OldModule.results(_, _) returned found {
     succeeds == is_acceptable(found) and if succeeds { is_copy(result, found) }
   }
 
-  results = OldModule.results(text)
+  invisibles = Text.from_chars(text.chars.filter(char => unicode.is_default_ignorable(char)))
+  results = OldModule.results(text, invisibles)
   var entries = List<Entry>(), name_lines = Map<Text, Int>()
   for at, found in results {
     invariant is_acceptable(results[..at]) and is_copy(entries, results[..at])

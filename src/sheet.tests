@@ -40,7 +40,7 @@ test "no mark is credited to another height than its own, however the first row 
     expect read("{heading}{rest}")[0].card.marks.map(mark => mark.height) == cleared
   }
 
-  for start in ["", " ", "\u{feff}", ",,\r\n"] {
+  for start in ["", " ", "\u{feff}", ",,\r\n", "\u{200b}", "\u{feff}\u{feff}\u{a0}\u{ad}"] {
     expect read("{start}{rest}") fails BadSheet { .. }
   }
 }
@@ -191,6 +191,21 @@ test "every invisible character is ignored, and every kind of space is a space" 
     line: 2,
     message: "the card has no name",
   }
+}
+
+test "invisible characters don't make a height into the names' heading" {
+  unseen = Text.from_chars(invisibles.flat_map(group => group))
+  first = each("\u{200b}2.20", "2.\u{200e}20", "{unseen} 2.20 {unseen}")
+  expect read("{first},2.25\nAda,{each("o", "o,xxx")}") fails BadSheet {
+    line: 1,
+    message: "the first column is for names, so 2.20 needs a heading before it, as in Athlete,2.20",
+  }
+
+  expect read("{unseen},2.25\nAda,o").size == 1
+}
+
+test "the Turkish dotted and dotless i aren't matched with i and I" {
+  expect read("A,2.00\nIŞIK,o\nIşık,o\nİPEK,o\nipek,o").size == 4
 }
 
 test "a control character is reported as one, even if it's also a space or invisible" {
