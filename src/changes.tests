@@ -57,10 +57,10 @@ test "an athlete who passes one rival and is passed by another keeps the place" 
 }
 
 test "old places that don't follow from the old numbers are never explained" {
-  var entries = sheet.read("Athlete,2.00,2.05\nAda,o,xxx\nBea,o,xxx\nCai,xo,xxx\n")
+  var given = sheet.read("Athlete,2.00,2.05\nAda,o,xxx\nBea,o,xxx\nCai,xo,xxx\n")
   places = each([2, 1, 3], [1, 1, 3], [1, 3, 2], [1, 2, 4])
-  for at, edit entry in entries { entry.old_place = places[at] }
-  recounted = Recount(entries, Format {})
+  for at, edit entry in given.entries { entry.old_place = places[at] }
+  recounted = Recount(given, Format {})
   sim.allow_panics(1)
   expect tasks.isolated(() => find(recounted)) fails tasks.StopReport { .. }
 }

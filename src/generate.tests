@@ -12,12 +12,12 @@ test "a generated sheet is accepted, and every card on it is finished" (
   seed: Int,
   size: SmallField,
 ) {
-  entries = sheet.read(competition(seed, size))
+  entries = sheet.read(competition(seed, size)).entries
   expect entries.size == size and entries.all(entry => is_finished(entry.card))
 }
 
 test "a field with more athletes than there are names is accepted" {
-  expect sheet.read(competition(1, 900)).size == 900
+  expect sheet.read(competition(1, 900)).entries.size == 900
 }
 
 test "a seed repeats its competition" {
@@ -33,7 +33,7 @@ test "competitions have skipped heights, carried failures, retirements and winne
 
 test "an athlete only stops on a clearance when nobody else goes on to a higher bar" {
   for seed in 0..200 {
-    field = sheet.read(competition(seed, 4)).map(entry => entry.card)
+    field = sheet.read(competition(seed, 4)).entries.map(entry => entry.card)
     marks = field.flat_map(card => card.marks)
     for card in field {
       last = card.marks[card.marks.size - 1].height

@@ -93,7 +93,7 @@ fn print_recount(recounted: Recount, changed: [Change]) {
 fn recount_sheet(file: cli.FileOrDash, format: Format) {
   claim before Console.print(_) { sheet.read returned _ }
   claim before print_recount(shown, explained) {
-    (any sheet.read(_) returned entries { shown == Recount(entries, format) })
+    (any sheet.read(_) returned given { shown == Recount(given, format) })
       and explained == changes.find(shown)
   }
 
@@ -112,11 +112,11 @@ fn compare(options: CompareOptions, field: FieldOptions, format: Format) {
   Console.print(report.heading(format))
   var totals = Totals()
   for seed in field.seed..=last_seed {
-    entries = sheet.read(generate.competition(seed, field.athletes)) catch e {
+    given = sheet.read(generate.competition(seed, field.athletes)) catch e {
       panic("a generated sheet was rejected: {e.message}")
     }
 
-    recounted = Recount(entries, format)
+    recounted = Recount(given, format)
     changed = changes.find(recounted)
     totals.add(recounted, changed)
     if options.totals_only or changed.is_empty() { continue }

@@ -169,12 +169,12 @@ test "a damaged sheet is recounted or rejected, and never crashes" (position: u8
   var bytes = copy "Athlete,2.00,2.05,2.1\r\n\"Lee, Ada\",xo,x-,xx\nBéa,xo,r\nCai,-,,xxx\n".bytes
   at = Int(position) % bytes.size
   if new_byte is some(byte) { bytes[at] = byte } else { bytes.truncate(at) }
-  entries = sheet.read(sheet.decode(bytes)) catch e {
+  given = sheet.read(sheet.decode(bytes)) catch e {
     expect 1 <= e.line <= 5
     return
   }
 
-  recounted = Recount(entries, Format {})
-  expect recounted.standings.size + recounted.no_marks.size == entries.size
+  recounted = Recount(given, Format {})
+  expect recounted.standings.size + recounted.no_marks.size == given.entries.size
   _ = explain.changes_text(changes.find(recounted), recounted)
 }

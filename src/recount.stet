@@ -3,7 +3,7 @@ import ./cards { Card, Height, Mark }
 import ./countback { Rule, Tally, is_ahead, is_equal, tally, usual_rules }
 import ./cutoff { Cutoff, Qualification }
 import ./ranking { Place }
-import ./sheet { Entry }
+import ./sheet { Entry, Sheet }
 
 // What the organizers supply.
 pub data Format {
@@ -77,21 +77,23 @@ pub spec fn splits_failures(standing: Standing) -> Bool {
       == marks.count(mark => mark.outcome == :failed)
 }
 
-pub fn Recount.new(entries: [Entry], format: Format) -> Recount {
+pub fn Recount.new(given: Sheet, format: Format) -> Recount {
   claim result.format == format
   claim result.standings.map(standing => standing.card)
-    == entries.filter(entry => tally(entry.card) is not none).map(entry => entry.card)
-  claim result.no_marks == entries.map(entry => entry.card).filter(card => tally(card) is none)
+    == given.entries.filter(entry => tally(entry.card) is not none).map(entry => entry.card)
+  claim result.no_marks
+    == given.entries.map(entry => entry.card).filter(card => tally(card) is none)
 
   // Nobody is lost or listed twice.
-  claim result.standings.size + result.no_marks.size == entries.size
+  claim result.standings.size + result.no_marks.size == given.entries.size
 
   // Each athlete keeps the old module's own number and place.
-  claim every at, entry in entries.filter(entry => tally(entry.card) is not none) {
+  claim every at, entry in given.entries.filter(entry => tally(entry.card) is not none) {
     result.standings[at].old_score == entry.old_score
       and entry.old_place == result.standings[at].old_place
   }
 
+  entries = given.entries
   placed = entries.filter(entry => tally(entry.card) is not none)
   field = placed.map(entry => tally(entry.card) else panic("it has a clearance"))
   var standings = List<Standing>()

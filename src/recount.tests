@@ -35,10 +35,10 @@ test "an athlete with no clearance never qualifies, even with places to spare" {
 }
 
 test "a qualification round has no jump-off" {
-  entries = sheet.read(round)
+  given = sheet.read(round)
   cutoff = each(Cutoff { top: 1 }, Cutoff { standard: 2.30 })
-  expect Recount(entries, Format {}).standings[0].place.tie == Tie.jump_off
-  expect Recount(entries, Format { cutoff }).standings[0].place.tie == Tie.shared
+  expect Recount(given, Format {}).standings[0].place.tie == Tie.jump_off
+  expect Recount(given, Format { cutoff }).standings[0].place.tie == Tie.shared
 }
 
 test "old results stay with their athletes, wherever those with no clearance are on the sheet" {

@@ -1,10 +1,14 @@
 // Reads a sheet of cards through the old module, and rejects what that lets through.
 import unicode
 import ./cards { Card, is_legal }
-import ./old_module { BadSheet, OldModule, OldResult }
+import ./jump_off { Round }
+import ./old_module { BadSheet, OldModule, OldResult, OldSheet }
 
 // A legal card, with what the old module made of it.
-pub data Entry { card: Card, old_score: Int, old_place: Int? }
+pub data Entry { line: Int, card: Card, old_score: Int, old_place: Int? }
+
+// The jump-off's rounds aren't checked here, since who takes part depends on the options.
+pub data Sheet { heading_line: Int, entries: List<Entry>, rounds: List<Round> }
 
 pub fn decode(bytes: [u8]) -> Str {
   if bytes.utf8() is some(text) { return text }
@@ -34,24 +38,36 @@ spec fn is_acceptable(found: [OldResult]) -> Bool {
 
 spec fn is_copy(entries: [Entry], found: [OldResult]) -> Bool {
   entries.size == found.size and every at, entry in entries {
-    entry.card.name == found[at].name
+    entry.line == found[at].line
+      and entry.card.name == found[at].name
       and entry.card.marks == found[at].marks
       and entry.old_score == found[at].score
       and entry.old_place == found[at].place
   }
 }
 
+// Just the final rounds with no marks are left out.
+spec fn are_jumped_rounds(kept: [Round], found: [Round]) -> Bool {
+  kept.size <= found.size
+    and kept == found[..kept.size]
+    and not (kept.last() is some(last) and last.marks.is_empty())
+    and every round in found[kept.size..] { round.marks.is_empty() }
+}
+
 // One bad card rejects the whole sheet, since leaving it out could change everyone else's place.
-pub fn read(text: Str) -> List<Entry> {
+pub fn read(text: Str) -> Sheet {
   claim before OldModule.results(sheet, _) { sheet == text }
   claim OldModule.results.calls.size == 1
   claim if OldModule.results failed _ { fails }
   claim every OldModule.results(_, _) returned found {
-    succeeds == is_acceptable(found) and if succeeds { is_copy(result, found) }
+    succeeds == is_acceptable(found.results)
+      and if succeeds {
+        is_copy(result.entries, found.results) and are_jumped_rounds(result.rounds, found.rounds)
+      }
   }
 
   invisibles = Text.from_chars(text.chars.filter(char => unicode.is_default_ignorable(char)))
-  results = OldModule.results(text, invisibles)
+  OldSheet { heading_line, results, rounds } = OldModule.results(text, invisibles)
   var entries = List<Entry>(), name_lines = Map<Text, Int>()
   for at, found in results {
     invariant is_acceptable(results[..at]) and is_copy(entries, results[..at])
@@ -77,8 +93,9 @@ pub fn read(text: Str) -> List<Entry> {
       fail BadSheet { line, message: "{found.name}'s card {e.breach.message}, at {e.height}" }
     }
 
-    entries.push(Entry { card, old_score: found.score, old_place: found.place })
+    entries.push(Entry { line, card, old_score: found.score, old_place: found.place })
   }
 
-  entries
+  jumped = rounds.find_last_where(round => not round.marks.is_empty()).map(last => last + 1) else 0
+  Sheet { heading_line, entries, rounds: rounds[..jumped] }
 }

@@ -2,10 +2,11 @@
 import random { Rng }
 import unicode
 import ./cards { Height }
+import ./jump_off { Attempt }
 import ./helpers { marks_of }
 
 test "cards come back with their old numbers and places" {
-  entries = read("Athlete,2.00,2.05,2.10\nAda,xo,-,xxx\nBéa,,o,r\nCai,xxx\n")
+  entries = read("Athlete,2.00,2.05,2.10\nAda,xo,-,xxx\nBéa,,o,r\nCai,xxx\n").entries
   expect entries.map(entry => entry.card.name) == ["Ada", "Béa", "Cai"]
   expect entries[0].card.marks == marks_of("xo,-,xxx")
   expect entries.map(entry => entry.old_score) == [200_7_9995, 205_8_9999, 0]
@@ -13,7 +14,8 @@ test "cards come back with their old numbers and places" {
 }
 
 test "the lowest and highest heights cross from Python exactly" {
-  expect read("A,0.01,9.99\nAda,o,o")[0].card.marks.map(mark => "{mark.height}") == ["0.01", "9.99"]
+  expect read("A,0.01,9.99\nAda,o,o").entries[0].card.marks.map(mark => "{mark.height}")
+    == ["0.01", "9.99"]
 }
 
 test "a first row that starts with a height is rejected" {
@@ -37,7 +39,7 @@ test "no mark is credited to another height than its own, however the first row 
 
   rest = "{written.join(",")}\nAda{",o".repeat(cleared.size)}"
   for heading in ["Athlete,", ",", "Group 1,", "2024,"] {
-    expect read("{heading}{rest}")[0].card.marks.map(mark => mark.height) == cleared
+    expect read("{heading}{rest}").entries[0].card.marks.map(mark => mark.height) == cleared
   }
 
   for start in ["", " ", "\u{feff}", ",,\r\n", "\u{200b}", "\u{feff}\u{feff}\u{a0}\u{ad}"] {
@@ -73,7 +75,7 @@ test "the other breaches are each given their own reason" {
 
 test "a name is the same however its accents were typed" {
   expect read("A,2.00\nBéa,o\n{each("BÉA", "Be\u{301}a")},o") fails BadSheet { line: 3, .. }
-  expect read("A,2.00\nBéa,o\nBea,o").size == 2
+  expect read("A,2.00\nBéa,o\nBea,o").entries.size == 2
 }
 
 test "an athlete has one card" {
@@ -174,12 +176,12 @@ test "a sheet is rejected just when an athlete is on it twice or has no name, ho
       if fault is not none { break }
     }
 
-    entries = read("A,2.00\n{typed.map(name => "{name},o\n").join("")}") catch e {
+    given = read("A,2.00\n{typed.map(name => "{name},o\n").join("")}") catch e {
       expect fault == e
       continue
     }
 
-    expect fault is none and entries.map(entry => entry.card.name) == typed
+    expect fault is none and given.entries.map(entry => entry.card.name) == typed
   }
 }
 
@@ -201,11 +203,11 @@ test "invisible characters don't make a height into the names' heading" {
     message: "the first column is for names, so 2.20 needs a heading before it, as in Athlete,2.20",
   }
 
-  expect read("{unseen},2.25\nAda,o").size == 1
+  expect read("{unseen},2.25\nAda,o").entries.size == 1
 }
 
 test "the Turkish dotted and dotless i aren't matched with i and I" {
-  expect read("A,2.00\nIŞIK,o\nIşık,o\nİPEK,o\nipek,o").size == 4
+  expect read("A,2.00\nIŞIK,o\nIşık,o\nİPEK,o\nipek,o").entries.size == 4
 }
 
 test "a control character is reported as one, even if it's also a space or invisible" {
@@ -246,7 +248,7 @@ test "of all cards over three heights, just those that continue after three fail
         if continues_after_three_failures(cells) {
           expect read(text) fails BadSheet { line: 2, .. }
         } else {
-          expect read(text).map(entry => entry.card.marks) == [marks_of(cells)]
+          expect read(text).entries.map(entry => entry.card.marks) == [marks_of(cells)]
         }
       }
     }
@@ -270,4 +272,64 @@ test "text that isn't UTF-8 is reported on the same line as any other fault woul
   start = "A,2.00{ending}Ada,o{ending}B"
   expect read("{start}ea,y{ending}") fails BadSheet { line: 3, .. }
   expect decode(concat([start, [0x8e], "a,o{ending}"])) fails BadSheet { line: 3, .. }
+}
+
+test "a jump-off's rounds are read in either case, and the old module doesn't see them" {
+  given = read("A,2.25,2.29,JO 2.3,jo\u{a0}2.28\nAda,o,xxx,X, o\nBea,o,,x,R\nCai,xxx")
+  expect given.rounds == [
+    Round { bar: 2.30, marks: Map.of_pairs([("Ada", Attempt.failed), ("Bea", Attempt.failed)]) },
+    Round { bar: 2.28, marks: Map.of_pairs([("Ada", Attempt.cleared), ("Bea", Attempt.declined)]) },
+  ]
+  expect given.entries == read("A,2.25,2.29\nAda,o,xxx\nBea,o\nCai,xxx").entries
+}
+
+test "just the final rounds with no marks are left out" {
+  heading = "A,2.25,JO 2.29,JO 2.27,JO 2.25,JO 1.00,,"
+  expect read("{heading}\nAda,o,,x,,,,").rounds.map(round => round.marks.size) == [0, 1]
+  expect read("{heading}\nAda,o") == read("A,2.25\nAda,o")
+}
+
+test "from the first JO heading on, every heading is JO and a proper height" {
+  bad = each("JO", "jo 229", "JO 2.295", "JO 0", "JO -2.29", "JO high", "JO2.29", "JO: 2.29")
+  (start, heading) = each(("", bad), ("JO 2.29,", bad), ("JO 2.29,", "2.31"), ("JO 2.29,", ""))
+  expect read("\nA,2.25,{start}{heading},JO 2.27\nAda,o") fails BadSheet {
+    line: 2,
+    message: "each of the jump-off's columns needs a heading like JO 2.37, and not '{heading}'",
+  }
+}
+
+test "a sheet with a jump-off still needs a height and a card" {
+  expect read("A,JO 2.29\nAda,o") fails BadSheet {
+    line: 1,
+    message: "the first row needs the heights before the jump-off",
+  }
+
+  expect read("A,2.25,JO 2.29") fails BadSheet {
+    line: 1,
+    message: "there are no cards below the heights",
+  }
+
+  expect read("") fails BadSheet { line: 1, message: "the sheet is empty" }
+}
+
+test "the names' heading, or a word that starts with jo, isn't a round" {
+  expect read("JO 2.29,2.25\nAda,o") == read("A,2.25\nAda,o")
+  expect read("A,2.25,Job\nAda,o") fails BadSheet {
+    line: 1,
+    message: "'Job' isn't a height in metres, such as 2.25",
+  }
+}
+
+test "a jump-off's cell is blank or one mark, below a heading" {
+  start = "A,2.25,JO 2.29\nAda,o,x\nBea,o"
+  cell = each("xo", "xx", "or", "-", "\u{2013}", "0", "\u{200b}")
+  expect read("{start},{cell}") fails BadSheet {
+    line: 3,
+    message: "a jump-off's mark is one o, x or r, and not '{cell}'",
+  }
+
+  expect read("{start},x,o") fails BadSheet {
+    line: 3,
+    message: "the card has marks past the jump-off's last round",
+  }
 }
