@@ -9,3 +9,108 @@ pub table Attempt | symbol: Str {
 
 // The marks are listed by the athlete's name, in the order of the sheet. A blank cell has none.
 pub data Round { bar: Height, marks: Map<Text, Attempt> }
+
+fn Round.has_clearance(self) -> Bool { @marks.any((_, mark) => mark == :cleared) }
+
+// Says whether a mark ends an athlete's jump-off. Someone who's left alone by the others' declining
+// stays in whatever their cell holds, since nobody else can have cleared.
+table puts_out(mark: Attempt?, has_clearance: Bool) -> Bool {
+  some(:declined) | _    => true
+  some(:failed)   | true => true
+  _               | _    => false
+}
+
+pub spec fn is_cleared(round: Round) -> Bool {
+  any _, mark in round.marks { mark == :cleared }
+}
+
+pub spec fn goes_out(name: Text, round: Round) -> Bool {
+  round.marks.get(name) == :declined or (round.marks.get(name) == :failed and is_cleared(round))
+}
+
+spec fn left_in(tied: [Text], rounds: [Round]) -> [Text] {
+  tied.filter(name => every round in rounds { not goes_out(name, round) })
+}
+
+// Just those who are still in have a mark, but the only one who doesn't decline needs none.
+spec fn is_legal_round(round: Round, still_in: [Text]) -> Bool {
+  jumpers = still_in.count(name => round.marks.get(name) != :declined)
+  (every name, _ in round.marks { still_in.has(name) and still_in.size > 1 })
+    and every name in still_in { round.marks.has(name) or jumpers == 1 }
+}
+
+pub spec fn has_legal_marks(rounds: [Round], tied: [Text]) -> Bool {
+  every at, round in rounds { is_legal_round(round, left_in(tied, rounds[..at])) }
+}
+
+pub table Breach | message: Str {
+  not_tied       | "has a mark but doesn't take part"
+  already_out    | "has a mark but is already out"
+  already_won    | "has a mark but has already won"
+  missing        | "is still in but has no mark"
+}
+
+// `round` is an index of the rounds.
+pub data IllegalMark { breach: Breach, name: Text, round: Int }
+
+pub fn check_marks(rounds: [Round], tied: [Text]) {
+  claim succeeds == has_legal_marks(rounds, tied)
+
+  var still_in = copy tied
+  for at, round in rounds {
+    invariant still_in == left_in(tied, rounds[..at]) and has_legal_marks(rounds[..at], tied)
+
+    if breach(round, still_in, tied) is some((name, found)) {
+      fail IllegalMark { breach: found, name, round: at }
+    }
+
+    has_clearance = round.has_clearance()
+    still_in.retain(name => not puts_out(round.marks.get(name), has_clearance))
+  }
+}
+
+fn breach(round: Round, still_in: [Text], tied: [Text]) -> (Text, Breach)? {
+  claim (result is none) == is_legal_round(round, still_in)
+
+  may_jump = Set.of(still_in)
+  for name, _ in round.marks {
+    if not may_jump.has(name) {
+      return (name, if tied.has(name) { :already_out } else { :not_tied })
+    }
+
+    if still_in.size == 1 { return (name, :already_won) }
+  }
+
+  if still_in.count(name => round.marks.get(name) != :declined) == 1 { return none }
+  (try still_in.first_where(name => not round.marks.has(name)), :missing)
+}
+
+pub spec fn has_legal_bars(rounds: [Round], tied_best: Height) -> Bool {
+  every at, round in rounds {
+    if at == 0 {
+      round.bar > tied_best
+    } else if is_cleared(rounds[at - 1]) {
+      round.bar.units == rounds[at - 1].bar.units + 2
+    } else {
+      round.bar.units == rounds[at - 1].bar.units - 2
+    }
+  }
+}
+
+pub data WrongBar { round: Int, wanted: Text }
+
+pub fn check_bars(rounds: [Round], tied_best: Height) {
+  claim succeeds == has_legal_bars(rounds, tied_best)
+
+  if rounds.first() is some(first) and first.bar <= tied_best {
+    fail WrongBar { round: 0, wanted: "above the tied best, {tied_best}" }
+  }
+
+  for at in 1..rounds.size {
+    before = rounds[at - 1]
+    (rise, words) = if before.has_clearance() { (2, "above") } else { (-2, "below") }
+    if rounds[at].bar.units != before.bar.units + rise {
+      fail WrongBar { round: at, wanted: "2 cm {words} {before.bar}" }
+    }
+  }
+}

@@ -91,7 +91,7 @@ fn print_recount(recounted: Recount, changed: [Change]) {
 }
 
 fn recount_sheet(file: cli.FileOrDash, format: Format) {
-  claim before Console.print(_) { sheet.read returned _ }
+  claim before Console.print(_) { sheet.read returned _ and Recount.new returned _ }
   claim before print_recount(shown, explained) {
     (any sheet.read(_) returned given { shown == Recount(given, format) })
       and explained == changes.find(shown)
@@ -112,11 +112,10 @@ fn compare(options: CompareOptions, field: FieldOptions, format: Format) {
   Console.print(report.heading(format))
   var totals = Totals()
   for seed in field.seed..=last_seed {
-    given = sheet.read(generate.competition(seed, field.athletes)) catch e {
+    recounted = Recount(sheet.read(generate.competition(seed, field.athletes)), format) catch e {
       panic("a generated sheet was rejected: {e.message}")
     }
 
-    recounted = Recount(given, format)
     changed = changes.find(recounted)
     totals.add(recounted, changed)
     if options.totals_only or changed.is_empty() { continue }
@@ -152,7 +151,7 @@ fn run() {
 }
 
 fn main() -> u8 {
-  claim if sheet.read failed _ { result == 1 }
+  claim if sheet.read failed _ or Recount.new failed _ { result == 1 }
 
   run() catch e {
     return match e {

@@ -295,3 +295,35 @@ test "recount and compare print just what the plain model does" with scenarios {
     expect run_command("{command} --totals-only").stdout == "{heading}\n{totals}"
   })
 }
+
+test "an illegal jump-off exits with 1, gives the line, and prints no places" with scenarios {
+  with_tool(() => {
+    decided = "JO 2.29\nAda,o,o,xxx,o\nBea,o,o,xxx,x"
+    not_tied = "has a mark but doesn't take part"
+    for (options, rest, line, round, complaint) in [
+      ("", "JO 2.29\nAda,o,o,xxx,x\nBea,o,o,xxx,x\nCy,xo,o,xxx,o", 4, 1, "Cy {not_tied}"),
+      ("", "{decided}\n\nCy,xxx,,,r", 5, 1, "Cy {not_tied}"),
+      ("", "JO 2.29\nAda,o,o,xxx,o\nBea,o,xxx", 2, 1, "Ada {not_tied}"),
+      ("", "JO 2.29\nAda,xxx,,,o\nBea,xxx,,,x", 2, 1, "Ada {not_tied}"),
+      ("--share-first", decided, 2, 1, "Ada {not_tied}"),
+      ("--top 1", decided, 2, 1, "Ada {not_tied}"),
+      ("--standard 2.35", decided, 2, 1, "Ada {not_tied}"),
+      ("", "{decided}\nCy,-,o,r", 4, 1, "Cy is still in but has no mark"),
+      ("", "JO 2.31,{decided},o", 3, 2, "Bea has a mark but is already out"),
+      (
+        "",
+        "JO 2.29,JO 2.31\nAda,o,o,xxx,x,o\nBea,o,o,xxx,x,x",
+        1,
+        2,
+        "the bar has to be 2 cm below 2.29",
+      ),
+      ("", decided.replace("2.29", "2.25"), 1, 1, "the bar has to be above the tied best, 2.25"),
+    ] {
+      expect run_command("recount - {options}", input: "Athlete,2.20,2.25,2.29,{rest}\n")
+        == CommandResult {
+          exit_code: 1,
+          stderr: "highjump: line {line}: in round {round} of the jump-off, {complaint}\n",
+        }
+    }
+  })
+}

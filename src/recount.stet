@@ -2,6 +2,8 @@
 import ./cards { Card, Height, Mark }
 import ./countback { Rule, Tally, is_ahead, is_equal, tally, usual_rules }
 import ./cutoff { Cutoff, Qualification }
+import ./jump_off { Round, has_legal_bars, has_legal_marks }
+import ./old_module { BadSheet }
 import ./ranking { Place }
 import ./sheet { Entry, Sheet }
 
@@ -77,23 +79,47 @@ pub spec fn splits_failures(standing: Standing) -> Bool {
       == marks.count(mark => mark.outcome == :failed)
 }
 
+// Nobody is lost or listed twice, and each athlete keeps the old module's own number and place.
+spec fn lists_everyone(recount: Recount, entries: [Entry]) -> Bool {
+  are_placed(recount.standings, entries)
+    and recount.no_marks == entries.map(entry => entry.card).filter(card => tally(card) is none)
+    and recount.standings.size + recount.no_marks.size == entries.size
+}
+
+spec fn are_placed(standings: [Standing], entries: [Entry]) -> Bool {
+  placed = entries.filter(entry => tally(entry.card) is not none)
+  standings.map(standing => standing.card) == placed.map(entry => entry.card)
+    and every at, entry in placed {
+      standings[at].old_score == entry.old_score and entry.old_place == standings[at].old_place
+    }
+}
+
+spec fn is_legal_jump_off(rounds: [Round], standings: [Standing]) -> Bool {
+  tied = standings.filter(standing => standing.place.tie == :jump_off)
+  has_legal_marks(rounds, tied.map(standing => standing.card.name))
+    and if tied.first() is some(first) { has_legal_bars(rounds, first.tally.best) }
+}
+
 pub fn Recount.new(given: Sheet, format: Format) -> Recount {
-  claim result.format == format
-  claim result.standings.map(standing => standing.card)
-    == given.entries.filter(entry => tally(entry.card) is not none).map(entry => entry.card)
-  claim result.no_marks
-    == given.entries.map(entry => entry.card).filter(card => tally(card) is none)
-
-  // Nobody is lost or listed twice.
-  claim result.standings.size + result.no_marks.size == given.entries.size
-
-  // Each athlete keeps the old module's own number and place.
-  claim every at, entry in given.entries.filter(entry => tally(entry.card) is not none) {
-    result.standings[at].old_score == entry.old_score
-      and entry.old_place == result.standings[at].old_place
+  claim succeeds == is_legal_jump_off(given.rounds, rank(given.entries, format))
+  claim if succeeds {
+    result.format == format and lists_everyone(result, given.entries)
   }
 
-  entries = given.entries
+  standings = rank(given.entries, format)
+  check_jump_off(given, standings)
+  no_marks = given.entries.map(entry => entry.card).filter(card => tally(card) is none)
+  proof each_entry_is_listed_once(given.entries)
+  Recount { format, standings, no_marks }
+}
+
+// Places everyone who cleared a height, by the tie rules alone.
+fn rank(entries: [Entry], format: Format) -> List<Standing> {
+  claim are_placed(result, entries)
+  claim every standing in result {
+    is_ranked(standing, tallies(result), format) and splits_failures(standing)
+  }
+
   placed = entries.filter(entry => tally(entry.card) is not none)
   field = placed.map(entry => tally(entry.card) else panic("it has a clearance"))
   var standings = List<Standing>()
@@ -125,9 +151,25 @@ pub fn Recount.new(given: Sheet, format: Format) -> Recount {
   }
 
   prove tallies(standings) == field
-  no_marks = entries.map(entry => entry.card).filter(card => tally(card) is none)
-  proof each_entry_is_listed_once(entries)
-  Recount { format, standings, no_marks }
+  standings
+}
+
+fn check_jump_off(given: Sheet, standings: [Standing]) {
+  claim succeeds == is_legal_jump_off(given.rounds, standings)
+
+  tied = standings.filter(standing => standing.place.tie == :jump_off)
+  jump_off.check_marks(given.rounds, tied.map(standing => standing.card.name)) catch e {
+    entry = given.entries.first_where(each => each.card.name == e.name)
+      else panic("every mark is on a card")
+    message = "in round {e.round + 1} of the jump-off, {e.name} {e.breach.message}"
+    fail BadSheet { line: entry.line, message }
+  }
+
+  first = tied.first() else return
+  jump_off.check_bars(given.rounds, first.tally.best) catch e {
+    message = "in round {e.round + 1} of the jump-off, the bar has to be {e.wanted}"
+    fail BadSheet { line: given.heading_line, message }
+  }
 }
 
 proof fn failures_split_at(marks: [Mark], height: Height) {
