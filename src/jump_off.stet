@@ -1,5 +1,6 @@
 // The jump-off, which orders the athletes who tied for first.
 import ./cards { Height }
+import ./ranking { Place }
 
 pub table Attempt | symbol: Str {
   cleared         | "o"
@@ -113,4 +114,64 @@ pub fn check_bars(rounds: [Round], tied_best: Height) {
       fail WrongBar { round: at, wanted: "2 cm {words} {before.bar}" }
     }
   }
+}
+
+// When an athlete went out. `round` is an index of the rounds.
+pub data Exit { round: Int, has_declined: Bool }
+
+pub spec fn exit_of(name: Text, rounds: [Round]) -> Exit? {
+  at = try rounds.find_where(round => goes_out(name, round))
+  Exit { round: at, has_declined: rounds[at].marks.get(name) == :declined }
+}
+
+// An athlete who won, or is still waiting, has no exit.
+pub fn exits(tied: [Text], rounds: [Round]) -> List<Exit?> {
+  claim result == tied.map(name => exit_of(name, rounds))
+
+  has_clearance = rounds.map(round => round.has_clearance())
+  tied.map(name => first_exit(name, rounds, has_clearance))
+}
+
+fn first_exit(name: Text, rounds: [Round], has_clearance: [Bool]) -> Exit? {
+  proved require has_clearance == rounds.map(round => is_cleared(round))
+  claim result == exit_of(name, rounds)
+
+  for at, round in rounds {
+    mark = round.marks.get(name)
+    if puts_out(mark, has_clearance[at]) {
+      return Exit { round: at, has_declined: mark == :declined }
+    }
+  }
+
+  none
+}
+
+// Within a round, those who decline go out first.
+pub fn outlasts(own: Exit?, other: Exit?) -> Bool {
+  theirs = other else return false
+  mine = own else return true
+  if mine.round != theirs.round { return mine.round > theirs.round }
+  theirs.has_declined and not mine.has_declined
+}
+
+// The field has the exit of everyone who took part.
+pub fn place(own: Exit?, field: [Exit?]) -> Place {
+  number = 1 + field.count(rival => outlasts(rival, own))
+  if field.count(rival => rival == own) <= 1 { return Place { number, tie: :untied } }
+  Place { number, tie: if own is none { :jump_off } else { :shared } }
+}
+
+// The highest bar that an athlete cleared, on the card or in the jump-off.
+pub fn best(name: Text, on_card: Height, rounds: [Round]) -> Height {
+  claim result >= on_card
+  claim every round in rounds { round.marks.get(name) != :cleared or round.bar <= result }
+  claim result == on_card
+    or any round in rounds { round.marks.get(name) == :cleared and round.bar == result }
+
+  var highest = on_card
+  for round in rounds {
+    if round.marks.get(name) == :cleared and round.bar > highest { highest = round.bar }
+  }
+
+  highest
 }

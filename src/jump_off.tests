@@ -65,3 +65,41 @@ test "a bar that would leave the range of heights is wrong, and doesn't crash" {
   expect check_bars(rounds_of(["oo", "xx"], [9.99, 9.99]), 2.25) fails WrongBar { round: 1, .. }
   expect check_bars(rounds_of(["xx", "xx"], [0.02, 0.01]), 0.01) fails WrongBar { round: 1, .. }
 }
+
+// Returns the places of A, B, C and D, with a question mark for those who are still waiting.
+fn places(columns: Str) -> Text {
+  field = exits(["A", "B", "C", "D"], rounds_of(columns.words().list()))
+  found = field.map(own => place(own, field))
+  found
+    .map(each => match each.tie {
+      :untied => "{each.number}"
+      :shared => "={each.number}"
+      :jump_off => "?{each.number}"
+    })
+    .join(" ")
+}
+
+test "whoever goes out later places better, and those who go out together share a place" {
+  expect places("xxxx ooox oox xo") == "2 1 3 4"
+  expect places("oxxx") == "1 =2 =2 =2"
+}
+
+test "those who decline go out before those who fail in the same round" {
+  expect places("rxor") == "=3 2 1 =3"
+}
+
+test "the only one who doesn't decline wins, whatever their cell holds" {
+  expect places("rr{each("o", "x", ".")}r") == "=2 =2 1 =2"
+}
+
+test "if all who are left decline, they share first" { expect places("xxrx rr.r") == "=1 =1 4 =1" }
+
+test "those who are still in when the marks end are waiting" {
+  expect places("") == "?1 ?1 ?1 ?1"
+  expect places("xoxo .x.x") == "=3 ?1 =3 ?1"
+}
+
+test "the best height is the highest that was cleared, and not the last" {
+  rounds = rounds_of(["oo", "xx", "xx", "ox"], [2.26, 2.28, 2.26, 2.24])
+  expect best("A", 2.25, rounds) == 2.26 and best("A", 2.25, rounds[1..]) == 2.25
+}
