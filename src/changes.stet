@@ -1,5 +1,6 @@
 // Finds the places that changed, and traces each to the rivals and the marks that changed it.
 import ./countback { Rule, Tally, is_ahead, is_equal, is_level, usual_rules }
+import ./jump_off { outlasts }
 import ./recount { Recount, Standing, rivals_are_treated_fairly, splits_failures, tallies }
 
 // Where an athlete stands beside a rival.
@@ -16,11 +17,13 @@ pub table Cause | words: Str {
   other_rules   | "tie rules that differ from the old ones"
 }
 
-// There can be two: one of the old module's faults, and the supplied rules.
+// There can be three: one of the old module's faults, the supplied rules, and a jump-off. That last
+// one isn't a Cause, since those are for the totals, and no generated competition has its marks.
 pub data Causes {
   late_failures: Bool = false,
   sheet_order: Bool = false,
   other_rules: Bool = false,
+  jump_off: Bool = false,
 }
 
 pub fn Causes.has(self, cause: Cause) -> Bool {
@@ -128,7 +131,8 @@ fn shifts(recount: Recount, athlete: Int) -> List<Shift> {
 
     if rival == athlete { continue }
     was = old_side(standings, athlete, rival)
-    now = side(own.tally, other.tally, rules)
+    by_rules = side(own.tally, other.tally, rules)
+    now = if by_rules == :level { jump_off_side(own, other) } else { by_rules }
     prove was == side_by_place(own.old_place, other.old_place) by {
       old_places_follow_the_old_order(standings, athlete, rival)
       old_places_follow_the_old_order(standings, rival, athlete)
@@ -139,7 +143,7 @@ fn shifts(recount: Recount, athlete: Int) -> List<Shift> {
     }
 
     if was != now {
-      found.push(Shift { rival, was, now, causes: causes(own, other, was, now) })
+      found.push(Shift { rival, was, now, causes: causes(own, other, was, by_rules, now) })
     }
   }
 
@@ -154,6 +158,11 @@ fn side(own: Tally, other: Tally, rules: [Rule]) -> Side {
   } else {
     :ahead
   }
+}
+
+fn jump_off_side(own: Standing, other: Standing) -> Side {
+  if outlasts(own.exit, other.exit) { return :ahead }
+  if outlasts(other.exit, own.exit) { :behind } else { :level }
 }
 
 // The old number is the usual countback, but with every failure on the card.
@@ -234,14 +243,17 @@ spec fn are_causes(found: Causes, own: Standing, other: Standing, was: Side, now
   old_gap = fair_gap + own.late_failures - other.late_failures
   compare_alike = (fair_gap < 0) == (old_gap < 0) and (fair_gap > 0) == (old_gap > 0)
   usual = usual_side(own.tally, other.tally)
+  by_rules = side_by_place(own.card_place.number, other.card_place.number)
   found.late_failures == (came_to_failures and not compare_alike and was != usual)
     and found.sheet_order == (came_to_failures and fair_gap == 0 and old_gap == 0)
-    and found.other_rules == (now != usual)
+    and found.other_rules == (by_rules != usual)
+    and found.jump_off == (now != by_rules)
 }
 
-// The old module answers for the step from its order to that of the usual rules, and the supplied
-// rules for the step from there to the new order.
-fn causes(own: Standing, other: Standing, was: Side, now: Side) -> Causes {
+// The old module answers for the step from its order to that of the usual rules, the supplied rules
+// for the step from there to their own order, and the jump-off for the step to the final one.
+fn causes(own: Standing, other: Standing, was: Side, by_rules: Side, now: Side) -> Causes {
+  proved require by_rules == side_by_place(own.card_place.number, other.card_place.number)
   claim are_causes(result, own, other, was, now)
   claim if result.late_failures {
     own.tally.best == other.tally.best
@@ -254,7 +266,8 @@ fn causes(own: Standing, other: Standing, was: Side, now: Side) -> Causes {
   Causes {
     late_failures: by_old_number != usual and was != usual,
     sheet_order: by_old_number == :level and usual == :level,
-    other_rules: now != usual,
+    other_rules: by_rules != usual,
+    jump_off: now != by_rules,
   }
 }
 
@@ -275,15 +288,21 @@ pub proof fn blame_is_fair(recount: Recount, own: Standing, shift: Shift) {
   // Something is always blamed.
   claim shift.causes != Causes {}
 
-  // Under the usual rules, only the old module's two faults are blamed, and whenever the recount
-  // turns two athletes around, it says that late failures had them the wrong way.
+  // The usual rules are never blamed, and whenever they turn two athletes around, the recount says
+  // that late failures had them the wrong way.
+  spec other = recount.standings[shift.rival]
+  spec by_rules = side_by_place(own.card_place.number, other.card_place.number)
   claim if recount.format.rules == usual_rules {
-    not shift.causes.other_rules and (shift.now == :level or shift.causes.late_failures)
+    not shift.causes.other_rules and (by_rules == :level or shift.causes.late_failures)
   }
 
   // The supplied rules are blamed exactly when the usual ones would put the two another way.
-  spec usual = usual_side(own.tally, recount.standings[shift.rival].tally)
-  claim shift.causes.other_rules == (shift.now != usual)
+  spec usual = usual_side(own.tally, other.tally)
+  claim shift.causes.other_rules == (by_rules != usual)
+
+  // The jump-off is the cause exactly when it parted two athletes whom the rules left level.
+  claim shift.causes.jump_off == (by_rules == :level and shift.now != :level)
+  claim if shift.causes.jump_off { own.takes_part() and other.takes_part() }
 
   // The old module is blamed exactly when it had them another way than the usual rules do.
   claim (shift.causes.late_failures or shift.causes.sheet_order) == (shift.was != usual)

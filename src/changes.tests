@@ -64,3 +64,18 @@ test "old places that don't follow from the old numbers are never explained" {
   sim.allow_panics(1)
   expect tasks.isolated(() => find(recounted)) fails tasks.StopReport { .. }
 }
+
+test "what a jump-off decided is put down to it, and not to the tie rules" {
+  text = "Athlete,2.00,2.05,JO 2.05\nAda,o,xxx,x\nBea,o,xxx,o"
+  found = find(Recount(sheet.read(text), Format { rules: each(usual_rules, [], [:jumps]) }))
+  causes = Causes { sheet_order: true, jump_off: true }
+  expect found == [
+    Change { athlete: 0, shifts: [Shift { rival: 1, was: :ahead, now: :behind, causes }] },
+    Change { athlete: 1, shifts: [Shift { rival: 0, was: :behind, now: :ahead, causes }] },
+  ]
+}
+
+test "nothing changes when a jump-off ends in the old order" {
+  text = "Athlete,2.00,2.05,JO 2.05\nAda,o,xxx,o\nBea,o,xxx,x"
+  expect find(Recount(sheet.read(text), Format {})) == []
+}

@@ -11,6 +11,8 @@ pub table Attempt | symbol: Str {
 // The marks are listed by the athlete's name, in the order of the sheet. A blank cell has none.
 pub data Round { bar: Height, marks: Map<Text, Attempt> }
 
+pub fn Round.cell(self, name: Str) -> Text { @marks.get(name)?.symbol else "" }
+
 fn Round.has_clearance(self) -> Bool { @marks.any((_, mark) => mark == :cleared) }
 
 // Says whether a mark ends an athlete's jump-off. Someone who's left alone by the others' declining
@@ -125,11 +127,11 @@ pub spec fn exit_of(name: Text, rounds: [Round]) -> Exit? {
 }
 
 // An athlete who won, or is still waiting, has no exit.
-pub fn exits(tied: [Text], rounds: [Round]) -> List<Exit?> {
-  claim result == tied.map(name => exit_of(name, rounds))
+pub fn exits(names: [Text], rounds: [Round]) -> List<Exit?> {
+  claim result == names.map(name => exit_of(name, rounds))
 
   has_clearance = rounds.map(round => round.has_clearance())
-  tied.map(name => first_exit(name, rounds, has_clearance))
+  names.map(name => first_exit(name, rounds, has_clearance))
 }
 
 fn first_exit(name: Text, rounds: [Round], has_clearance: [Bool]) -> Exit? {

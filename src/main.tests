@@ -327,3 +327,28 @@ test "an illegal jump-off exits with 1, gives the line, and prints no places" wi
     }
   })
 }
+
+test "a jump-off's rounds follow the heights, and settle just the tie for first" with scenarios {
+  with_tool(() => {
+    cards = "Ada,o,xxx,x,x\nBea,xo,xxx\nCy,o,r,X,O\nDee,xo,r\nEve,o,xxx,r\nFay,xxx"
+    write_file("jumped.csv", "Athlete,2.25,2.29,jo 2.3,JO 2.28,JO 2.30\n{cards}")
+    expect lines_of("recount jumped.csv")[2..9] == [
+      "Place Athlete Best 2.25 2.29 JO 2.30 JO 2.28 Old place Old number",
+      "1 Cy 2.28 o r x o 1 22589999 after jump-off",
+      "2 Ada 2.25 o xxx x x 2 22589996 after jump-off",
+      "3 Eve 2.25 o xxx r 3 22589996 after jump-off",
+      "=4 Bea 2.25 xo xxx 5 22579995",
+      "=4 Dee 2.25 xo r 4 22579998",
+      "Fay NM xxx",
+    ]
+  })
+}
+
+test "rounds with no marks change nothing, even if nobody takes part" with scenarios {
+  with_tool(() => {
+    command = "recount - {each("", "--share-first", "--top 1")}"
+    cards = "Ada,o,xxx\nBea,o,xxx"
+    expect run_command(command, input: "A,2.25,2.29,JO 2.20,JO 2.40\n{cards}")
+      == run_command(command, input: "A,2.25,2.29\n{cards}")
+  })
+}

@@ -2,7 +2,7 @@
 import ./cards { Card, Height, Mark }
 import ./countback { Rule, Tally, is_ahead, is_equal, tally, usual_rules }
 import ./cutoff { Cutoff, Qualification }
-import ./jump_off { Round, has_legal_bars, has_legal_marks }
+import ./jump_off { Exit, Round, exit_of, has_legal_bars, has_legal_marks, outlasts }
 import ./old_module { BadSheet }
 import ./ranking { Place }
 import ./sheet { Entry, Sheet }
@@ -21,11 +21,15 @@ pub data Standing {
   card: Card,
   tally: Tally,
   late_failures: Size,  // above the best height, so only the old module counts them
+  card_place: Place,    // by the tie rules, before any jump-off
+  exit: Exit?,          // from the jump-off
   place: Place,
   qualification: Qualification,
   old_score: Int,
   old_place: Int,
 }
+
+pub fn Standing.takes_part(self) -> Bool { @card_place.tie == :jump_off }
 
 // The athlete needs a place to qualify, and just one of the two places is good enough.
 pub spec fn has_crossed(standing: Standing, cutoff: Cutoff) -> Bool {
@@ -49,25 +53,41 @@ pub type Recount {
   pub readonly format: Format,
   pub readonly standings: List<Standing>,
   pub readonly no_marks: List<Card>,
+  pub readonly rounds: List<Round>,
 }
   claim every card in @no_marks { tally(card) is none }
   claim every standing in @standings { is_ranked(standing, tallies(@standings), @format) }
   claim every standing in @standings { splits_failures(standing) }
+  claim is_legal_jump_off(@rounds, @standings)
+  claim every standing in @standings { is_settled(standing, @standings, @rounds) }
 
 pub spec fn tallies(standings: [Standing]) -> [Tally] { standings.map(standing => standing.tally) }
 
-// The place and the qualification come from the tallies and the format, and from nothing else.
+// The card's place and the qualification come from the tallies and the format, and from nothing
+// else.
 pub spec fn is_ranked(standing: Standing, field: [Tally], format: Format) -> Bool {
   own = standing.tally
   number = 1 + field.count(rival => is_ahead(rival, own, format.rules))
   is_tied = field.count(rival => is_equal(rival, own, format.rules)) > 1
   is_final = format.cutoff.standard is none and format.cutoff.top is none
   tally(standing.card) == own
-    and standing.place.number == number
-    and (standing.place.tie != :untied) == is_tied
-    and (standing.place.tie == :jump_off)
+    and standing.card_place.number == number
+    and (standing.card_place.tie != :untied) == is_tied
+    and (standing.card_place.tie == :jump_off)
       == (is_tied and number == 1 and is_final and not format.shares_first)
     and standing.qualification == format.cutoff.judge(own.best, standing.place.number)
+}
+
+// Those who take part in the jump-off are placed by when they went out, and everyone else by the
+// card.
+pub spec fn is_settled(own: Standing, standings: [Standing], rounds: [Round]) -> Bool {
+  if not own.takes_part() { return own.exit is none and own.place == own.card_place }
+  is_tied = standings.count(rival => rival.takes_part() and rival.exit == own.exit) > 1
+  own.exit == exit_of(own.card.name, rounds)
+    and own.place.number
+      == 1 + standings.count(rival => rival.takes_part() and outlasts(rival.exit, own.exit))
+    and (own.place.tie != :untied) == is_tied
+    and (own.place.tie == :jump_off) == (is_tied and own.exit is none)
 }
 
 // The late failures are those above the best height, and every other failure is in the tally.
@@ -95,7 +115,7 @@ spec fn are_placed(standings: [Standing], entries: [Entry]) -> Bool {
 }
 
 spec fn is_legal_jump_off(rounds: [Round], standings: [Standing]) -> Bool {
-  tied = standings.filter(standing => standing.place.tie == :jump_off)
+  tied = standings.filter(standing => standing.takes_part())
   has_legal_marks(rounds, tied.map(standing => standing.card.name))
     and if tied.first() is some(first) { has_legal_bars(rounds, first.tally.best) }
 }
@@ -103,14 +123,17 @@ spec fn is_legal_jump_off(rounds: [Round], standings: [Standing]) -> Bool {
 pub fn Recount.new(given: Sheet, format: Format) -> Recount {
   claim succeeds == is_legal_jump_off(given.rounds, rank(given.entries, format))
   claim if succeeds {
-    result.format == format and lists_everyone(result, given.entries)
+    result.format == format
+      and result.rounds == given.rounds
+      and lists_everyone(result, given.entries)
   }
 
-  standings = rank(given.entries, format)
+  var standings = rank(given.entries, format)
   check_jump_off(given, standings)
+  settle(edit standings, given.rounds)
   no_marks = given.entries.map(entry => entry.card).filter(card => tally(card) is none)
   proof each_entry_is_listed_once(given.entries)
-  Recount { format, standings, no_marks }
+  Recount { format, standings, no_marks, rounds: given.rounds }
 }
 
 // Places everyone who cleared a height, by the tie rules alone.
@@ -143,6 +166,8 @@ fn rank(entries: [Entry], format: Format) -> List<Standing> {
       late_failures: entry.card.marks.count(
         mark => mark.outcome == :failed and mark.height > own.best
       ),
+      card_place: place,
+      exit: none,
       place,
       qualification: format.cutoff.judge(own.best, place.number),
       old_score: entry.old_score,
@@ -157,7 +182,7 @@ fn rank(entries: [Entry], format: Format) -> List<Standing> {
 fn check_jump_off(given: Sheet, standings: [Standing]) {
   claim succeeds == is_legal_jump_off(given.rounds, standings)
 
-  tied = standings.filter(standing => standing.place.tie == :jump_off)
+  tied = standings.filter(standing => standing.takes_part())
   jump_off.check_marks(given.rounds, tied.map(standing => standing.card.name)) catch e {
     entry = given.entries.first_where(each => each.card.name == e.name)
       else panic("every mark is on a card")
@@ -170,6 +195,23 @@ fn check_jump_off(given: Sheet, standings: [Standing]) {
     message = "in round {e.round + 1} of the jump-off, the bar has to be {e.wanted}"
     fail BadSheet { line: given.heading_line, message }
   }
+}
+
+fn settle(edit standings: [Standing], rounds: [Round]) {
+  exits = jump_off.exits(standings.map(standing => standing.card.name), rounds)
+  for at, edit standing in standings {
+    if standing.takes_part() { standing.exit = exits[at] }
+  }
+
+  field = standings.filter(standing => standing.takes_part()).map(standing => standing.exit)
+  for edit standing in standings {
+    if standing.takes_part() { standing.place = jump_off.place(standing.exit, field) }
+  }
+}
+
+// Unlike the tally's, this best height includes those cleared in the jump-off.
+pub fn Recount.best(self, standing: Standing) -> Height {
+  jump_off.best(standing.card.name, standing.tally.best, @rounds)
 }
 
 proof fn failures_split_at(marks: [Mark], height: Height) {

@@ -15,12 +15,16 @@ pub fn heading(format: Format) -> Text {
 pub fn results(recount: Recount) -> Text {
   heights = heights_used(recount)
   var rows = List<List<Text>>()
-  rows.push(
-    ["Place", "Athlete", "Best"] + heights.map(height => "{height}") + ["Old place", "Old number"]
-  )
+  columns = heights.map(height => "{height}") + recount.rounds.map(round => "JO {round.bar}")
+  rows.push(["Place", "Athlete", "Best"] + columns + ["Old place", "Old number"])
   for standing in recount.standings.sorted_by(each => each.place.number) {
-    var row: List<Text> = [place_text(standing.place), standing.card.name, "{standing.tally.best}"]
+    var row: List<Text> = [
+      place_text(standing.place),
+      standing.card.name,
+      "{recount.best(standing)}",
+    ]
     row += cells(standing.card, heights)
+    row += recount.rounds.map(round => round.cell(standing.card.name))
     row += ["{standing.old_place}", "{standing.old_score}"]
     row += notes(standing)
     rows.push(row)
@@ -48,6 +52,12 @@ fn notes(standing: Standing) -> List<Text> {
   match standing.qualification {
     :by_height => ["Q"]
     :by_place => ["q"]
-    :out => if standing.place.tie == :jump_off { ["jump-off"] } else { [] }
+    :out => if standing.place.tie == :jump_off {
+      ["jump-off"]
+    } else if standing.takes_part() {
+      ["after jump-off"]
+    } else {
+      []
+    }
   }
 }
