@@ -2,7 +2,8 @@
 import ./cards { Height, Mark }
 import ./changes { Change, Shift, old_tally }
 import ./countback { Rule, Tally, deciding_rule, usual_rules }
-import ./recount { Format, Recount, Standing }
+import ./jump_off { Round }
+import ./recount { Format, Recount, Standing, parting_round }
 import ./report { place_text }
 
 pub fn changes_text(changes: [Change], recount: Recount) -> Text {
@@ -13,14 +14,15 @@ pub fn changes_text(changes: [Change], recount: Recount) -> Text {
 
 fn change_text(change: Change, recount: Recount) -> Text {
   own = recount.standings[change.athlete]
-  var text = "{own.card.name}, {own.tally.best}: from {own.old_place} to {place_text(own.place)}"
+  var text = "{own.card.name}, {recount.best(own)}: from {own.old_place} to {place_text(own.place)}"
   text.add("{consequence(own, recount.format)}\n")
 
   // Rivals for whom the whole story is the same are named together.
   var rivals = Map<(Text, Text), List<Text>>()
   for shift in change.shifts {
     other = recount.standings[shift.rival]
-    reasons = "    Old: {old_reason(own, other, shift)}\n    New: {new_reason(own.tally, other.tally, recount.format.rules)}\n"
+    reasons =
+      "    Old: {old_reason(own, other, shift)}\n    New: {new_reason(own, other, recount)}\n"
     rivals.get_or_insert(("Was {shift.was.words}, now {shift.now.words}", reasons), [])
       .push(other.card.name)
   }
@@ -78,7 +80,18 @@ fn late_heights(standing: Standing) -> List<Height> {
   heights
 }
 
-fn new_reason(own: Tally, other: Tally, rules: [Rule]) -> Text {
+fn new_reason(own: Standing, other: Standing, recount: Recount) -> Text {
+  at = parting_round(own, other)
+    else return rules_reason(own.tally, other.tally, recount.format.rules)
+  round = recount.rounds[at]
+  "{attempt(own, round)} against {attempt(other, round)} in round {at + 1} of the jump-off, at {round.bar}."
+}
+
+fn attempt(standing: Standing, round: Round) -> Str {
+  round.marks.get(standing.card.name)?.symbol else "no jump"
+}
+
+fn rules_reason(own: Tally, other: Tally, rules: [Rule]) -> Text {
   if deciding_rule(own, other, rules) is some(rule) { return "{counts(own, other, rule)}." }
   if rules.is_empty() { return "the same height, and ties aren't broken." }
   "equal in {rules.map(rule => "{rule.counts} ({own.count(rule)})").join(" and ")}."

@@ -66,3 +66,16 @@ test "late failures aren't quoted when the old order was right without them" {
     "New: the same height, and ties aren't broken.",
   ]
 }
+
+test "a jump-off leaves the old reasons, and those against anyone who took no part, as they were" {
+  cards = "Ada,o,o,xxx,x,o\nBea,o,o,xxx,x,x\nCai,xo,o,r"
+  recounted = Recount(sheet.read("Athlete,1.95,2.00,2.05,JO 2.05,JO 2.03\n{cards}"), Format {})
+  lines = changes_text(changes.find(recounted), recounted).lines().map(line => "{line.trim()}")
+  expect lines[..5] == [
+    "Ada, 2.03: from 2 to 1",
+    "Was behind, now ahead of: Cai",
+    "Old: 3 against 1 in failures on the whole card.",
+    "Of those, 3 (xxx at 2.05) against 0 were above 2.00, and shouldn't have mattered.",
+    "New: 0 against 1 in failures up to the best height.",
+  ]
+}

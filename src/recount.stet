@@ -48,7 +48,14 @@ pub fn Standing.crossed(self, cutoff: Cutoff) -> Bool {
   cutoff.judge(@tally.best, @old_place) != @qualification
 }
 
-// Both lists are in the order of the sheet.
+// For two who took part in the jump-off, returns the index of the round where the first went out.
+pub fn parting_round(a: Standing, b: Standing) -> Int? {
+  if not a.takes_part() or not b.takes_part() { return none }
+  first_out = if outlasts(a.exit, b.exit) { b.exit } else { a.exit }
+  first_out?.round
+}
+
+// The standings and the cards with no marks are in the order of the sheet.
 pub type Recount {
   pub readonly format: Format,
   pub readonly standings: List<Standing>,
