@@ -1,4 +1,5 @@
 // Checks whole recounts, through the Python module, on small fields that are full of ties.
+import random { Rng }
 import ./cards { Height }
 import ./changes
 import ./countback { Rule }
@@ -133,6 +134,96 @@ test "what's printed matches a plain model" (
 
   expect report.results(recounted) == model.results()
   expect explain.changes_text(changes.find(recounted), recounted) == model.explanations()
+}
+
+// Returns whether the sheet was accepted.
+fn expect_as_modeled(text: Str, format: Format, supplied: Supplied) -> Bool {
+  model = Model(text, supplied) catch illegal {
+    _ = Recount(sheet.read(text), format) catch e {
+      expect e.line == illegal.line and e.message.contains("jump-off")
+      return false
+    }
+
+    panic("an illegal jump-off was accepted:\n{text}")
+  }
+
+  recounted = Recount(sheet.read(text), format)
+  expect report.results(recounted) == model.results()
+  expect explain.changes_text(changes.find(recounted), recounted) == model.explanations()
+  true
+}
+
+test "every way to mark two rounds for three athletes matches a plain model" {
+  marks = ["", "o", "x", "r"]
+  rows = marks[..].flat_map(first => marks[..].map(second => "{first},{second}"))
+  heading = "Athlete,2.20,2.25,2.29,JO 2.29,JO {each("2.27", "2.31")}"
+  var accepted = 0
+  for ada in rows {
+    for bea in rows {
+      for cai in rows {
+        cards = "Ada,o,o,xxx,{ada}\nDee,xo,o,r\nBea,o,o,xr,{bea}\nCai,-,o,xxx,{cai}"
+        if expect_as_modeled("{heading}\n{cards}", Format {}, Supplied {}) { accepted += 1 }
+      }
+    }
+  }
+
+  expect accepted > 50
+}
+
+// Adds a legal jump-off of up to eight rounds to a sheet's rows. `tied` has their indexes.
+fn add_jump_off(edit rows: List<List<Text>>, tied: [Int], edit rng: Rng) {
+  for edit row in rows { row.grow_to(5, "") }
+  var left = copy tied, bar = rng.between(206, 215)
+  for _ in 0..rng.between(1, 8) {
+    if left.size < 2 { break }
+    rows[0].push("JO {Height.units(bar)}")
+    for edit row in rows[1..] { row.push("") }
+    column = rows[0].size - 1
+    usual = ["o", "x", "x", "x"][rng.below(4)]
+    for at in left {
+      rows[at][column] = if rng.chance(0.6) { usual } else { ["o", "x", "r"][rng.below(3)] }
+    }
+
+    left.retain(at => rows[at][column] != "r")
+    if left is [winner] and rng.chance(0.5) { rows[winner][column] = "" }
+    is_cleared = left.any(at => rows[at][column] == "o")
+    if is_cleared { left.retain(at => rows[at][column] == "o") }
+    bar += if is_cleared { 2 } else { -2 }
+  }
+}
+
+// The copies of each athlete make ties likely.
+test "a legal jump-off matches a plain model, and so does one with a slip in it" (
+  drawn: SmallField,
+  rules: FewRules,
+  seed: Int,
+) {
+  var rng = random.new(seed)
+  var field = drawn.first_items(5).flat_map(athlete => { List.filled(rng.between(1, 4), athlete) })
+
+  rng.shuffle(edit field)
+  format = Format { rules }
+  supplied = Supplied { rules: rules.map(rule => "{rule.word}") }
+  before = Recount(sheet.read(sheet_of(field)), format).standings
+  tied = List.filled_by(field.size, at => at).filter(at => before[at].place.tie == :jump_off)
+  var rows = sheet_of(field).lines().map(line => line.split(',').map(cell => "{cell}"))
+  add_jump_off(edit rows, tied.map(at => at + 2), edit rng)
+  text = rows.map(row => row.join(",")).join("\n")
+  expect expect_as_modeled(text, format, supplied)
+
+  for at, after in Recount(sheet.read(text), format).standings {
+    expect if tied.has(at) { after.place.number <= tied.size } else { after == before[at] }
+    expect (after.old_score, after.old_place) == (before[at].old_score, before[at].old_place)
+  }
+
+  // The slip may be in an extra round.
+  rows[0].push("JO 2.10")
+  for edit row in rows[1..] { row.push("") }
+  at = rng.below(rows.size)
+  column = rng.between(5, rows[0].size - 1)
+  slips: [Str] = if at == 0 { ["JO 2.00", "JO 2.05", "JO 2.08"] } else { ["", "o", "x", "r"] }
+  rows[at][column] = slips[rng.below(slips.size)]
+  _ = expect_as_modeled(rows.map(row => row.join(",")).join("\n"), format, supplied)
 }
 
 // The second opinion here is the old module's own, on the same cards with the finishes erased.

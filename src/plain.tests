@@ -10,23 +10,47 @@ pub data Supplied {
   top: Int? = none,
 }
 
-// There's a cell for every height.
-data Row { at: Int, name: Text, cells: List<Text>, place: Int = 0, old_place: Int = 0 }
+// There's a cell for every height, and a jump for every round of the jump-off.
+data Row {
+  at: Int,
+  name: Text,
+  cells: List<Text>,
+  jumps: List<Text>,
+  place: Int = 0,
+  old_place: Int = 0,
+  takes_part: Bool = false,
+  out_in_round: Int? = none,
+}
 
-pub type Model { heights: List<Text>, placed: List<Row>, unplaced: List<Row>, supplied: Supplied }
+pub type Model {
+  heights: List<Text>,
+  bars: List<Text>,
+  placed: List<Row>,
+  unplaced: List<Row>,
+  supplied: Supplied,
+}
 
-// The sheet has to be legal, with no quotes or capital marks, and two decimals in each height.
+pub data IllegalJumpOff { line: Int }
+
+// The cards have to be legal, with no quotes or capital marks, and two decimals in each height.
 pub fn Model.new(sheet: Str, supplied: Supplied) -> Model {
   lines = sheet.lines().map(line => line.split(',').map(cell => "{cell}"))
-  var rows = List<Row>()
+  heights = lines[0][1..].filter(heading => not heading.starts_with("JO "))
+  var bars = lines[0][1 + heights.size..].map(heading => "{heading[3..]}"), rows = List<Row>()
   for at, line in lines[1..] {
     cells = List.filled_by(lines[0].size - 1, column => "{line.get(column + 1) else ""}")
-    rows.push(Row { at, name: line[0], cells })
+    rows.push(Row { at, name: line[0], cells: cells[..heights.size], jumps: cells[heights.size..] })
+  }
+
+  while not bars.is_empty() and rows.all(row => row.jumps[bars.size - 1] == "") {
+    _ = bars.pop()
+    for edit row in rows { _ = row.jumps.pop() }
   }
 
   placed = rows.filter(row => row.cells.join("").contains("o"))
-  Model {
-    heights: lines[0][1..],
+  var model = Model {
+    heights,
+    bars,
     placed: placed.map(row => Row {
       ..row,
       place: 1 + placed.count(other => other.key(supplied.rules) < row.key(supplied.rules)),
@@ -35,6 +59,64 @@ pub fn Model.new(sheet: Str, supplied: Supplied) -> Model {
     unplaced: rows.filter(row => not row.cells.join("").contains("o")),
     supplied,
   }
+
+  model.jump_off()
+  model
+}
+
+fn centimetres(height: Str) -> Int { height.replace(".", "").to_int() else panic("a typo") }
+
+// Plays the rounds in turn. An athlete's place is fixed at the moment when they go out.
+fn Model.jump_off(edit self) {
+  var left = @placed.filter(row => @jumps_off(row))
+  for edit row in @placed { row.takes_part = left.any(tied => tied.at == row.at) }
+  for round in 0..@bars.size {
+    for row in (@placed + @unplaced).sorted_by(each => each.at) {
+      may_jump = left.size > 1 and left.any(each => each.at == row.at)
+      if row.jumps[round] != "" and not may_jump { fail IllegalJumpOff { line: row.at + 2 } }
+    }
+
+    left = @put_out(left, "r", round)
+    if left.size <= 1 { continue }
+    if left.first_where(row => row.jumps[round] == "") is some(row) {
+      fail IllegalJumpOff { line: row.at + 2 }
+    }
+
+    if left.any(row => row.jumps[round] == "o") { left = @put_out(left, "x", round) }
+  }
+
+  for round, bar in @bars {
+    is_right = if round == 0 {
+      @placed.all(row => bar > @heights[row.best()] or not row.takes_part)
+    } else {
+      rise = if @placed.any(row => row.jumps[round - 1] == "o") { 2 } else { -2 }
+      centimetres(bar) == centimetres(@bars[round - 1]) + rise
+    }
+
+    if not is_right { fail IllegalJumpOff { line: 1 } }
+  }
+}
+
+// Returns those who stay in.
+fn Model.put_out(edit self, left: [Row], mark: Str, round: Int) -> List<Row> {
+  staying = left.filter(row => row.jumps[round] != mark)
+  for edit row in @placed {
+    if row.jumps[round] == mark {
+      row.place = staying.size + 1
+      row.out_in_round = round
+    }
+  }
+
+  staying
+}
+
+fn Model.highest(self, row: Row) -> Text {
+  var highest = @heights[row.best()]
+  for round, bar in @bars {
+    if row.jumps[round] == "o" and bar > highest { highest = bar }
+  }
+
+  highest
 }
 
 fn Row.best(self) -> Int {
@@ -64,7 +146,7 @@ fn Model.place_text(self, row: Row) -> Text { "{if @is_tied(row) { "=" } else { 
 
 fn Model.jumps_off(self, row: Row) -> Bool {
   is_final = @supplied.standard is none and @supplied.top is none
-  is_final and not @supplied.shares_first and @place_text(row) == "=1"
+  is_final and not @supplied.shares_first and @place_text(row) == "=1" and row.out_in_round is none
 }
 
 fn Model.qualifies(self, row: Row, place: Int) -> Text {
@@ -87,12 +169,20 @@ fn Model.columns(self, cells: [Text]) -> List<Text> {
 
 pub fn Model.results(self) -> Text {
   var lines = List<List<Text>>()
-  lines.push(["Place", "Athlete", "Best"] + @columns(@heights) + ["Old place", "Old number"])
+  headings = @columns(@heights) + @bars.map(bar => "JO {bar}")
+  lines.push(["Place", "Athlete", "Best"] + headings + ["Old place", "Old number"])
   for row in @by_place() {
     best = @heights[row.best()]
     number = "{best.replace(".", "")}{9 - row.count("at-best")}{9999 - row.all_failures()}"
-    note = if @jumps_off(row) { "jump-off" } else { @qualifies(row, row.place) }
-    var line = [@place_text(row), row.name, best] + @columns(row.cells)
+    note = if @jumps_off(row) {
+      "jump-off"
+    } else if row.takes_part {
+      "after jump-off"
+    } else {
+      @qualifies(row, row.place)
+    }
+
+    var line = [@place_text(row), row.name, @highest(row)] + @columns(row.cells) + row.jumps
     lines.push(line + ["{row.old_place}", number, note])
   }
 
@@ -164,6 +254,13 @@ fn Model.old_reason(self, own: Row, other: Row) -> Text {
 }
 
 fn Model.new_reason(self, own: Row, other: Row) -> Text {
+  exits = [own, other].filter_map(row => row.out_in_round)
+  if own.takes_part and other.takes_part and exits.min() is some(round) {
+    marks =
+      [own, other].map(row => if row.jumps[round] == "" { "no jump" } else { row.jumps[round] })
+    return "{marks.join(" against ")} in round {round + 1} of the jump-off, at {@bars[round]}."
+  }
+
   var equal = List<Text>()
   for rule in @supplied.rules {
     if own.count(rule) != other.count(rule) { return against(own, other, rule) }
@@ -192,7 +289,7 @@ pub fn Model.explanations(self) -> Text {
   if @changed().is_empty() { return "No place changed.\n" }
   @changed()
     .map(own => {
-      var text = "{own.name}, {@heights[own.best()]}: from {own.old_place} to {@place_text(own)}"
+      var text = "{own.name}, {@highest(own)}: from {own.old_place} to {@place_text(own)}"
       text.add("{@consequence(own)}\n")
       for story, rivals in @rivals(own).group_by(other => @story(own, other)) {
         text.add(story.replace("*", rivals.map(other => other.name).join("; ")))
