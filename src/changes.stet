@@ -1,7 +1,9 @@
 // Finds the places that changed, and traces each to the rivals and the marks that changed it.
-import ./countback { Rule, Tally, is_ahead, is_equal, is_level, usual_rules }
+import ./countback { Rule, Tally, is_ahead, is_level, usual_rules }
 import ./jump_off { outlasts }
-import ./recount { Recount, Standing, rivals_are_treated_fairly, splits_failures, tallies }
+import ./recount {
+  Recount, Standing, places_count_the_rivals, rivals_are_treated_fairly, splits_failures,
+}
 
 // Where an athlete stands beside a rival.
 pub table Side | words: Str {
@@ -122,10 +124,10 @@ fn shifts(recount: Recount, athlete: Int) -> List<Shift> {
       == range_list(0, rival).filter(each => has_shifted(own, standings[each]))
     invariant every shift in found { is_true_shift(shift, own, standings) }
     invariant places_lost(found)
-      == tallies(standings)[..rival].count(each => is_ahead(each, own.tally, rules))
+      == standings[..rival].count(each => each.place.number < own.place.number)
         - were_ahead(standings, athlete, rival)
     invariant if found.is_empty() {
-      tallies(standings)[..rival].count(each => is_equal(each, own.tally, rules))
+      standings[..rival].count(each => each.place.number == own.place.number)
         <= Int(athlete < rival)
     }
 
@@ -138,7 +140,8 @@ fn shifts(recount: Recount, athlete: Int) -> List<Shift> {
       old_places_follow_the_old_order(standings, rival, athlete)
     }
 
-    prove now == side_by_place(own.place.number, other.place.number) by {
+    prove by_rules == side_by_place(own.card_place.number, other.card_place.number)
+        and now == side_by_place(own.place.number, other.place.number) by {
       rivals_are_treated_fairly(recount, other, own)
     }
 
@@ -147,6 +150,7 @@ fn shifts(recount: Recount, athlete: Int) -> List<Shift> {
     }
   }
 
+  proof places_count_the_rivals(recount, own)
   found
 }
 

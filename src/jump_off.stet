@@ -31,8 +31,12 @@ pub spec fn goes_out(name: Text, round: Round) -> Bool {
   round.marks.get(name) == :declined or (round.marks.get(name) == :failed and is_cleared(round))
 }
 
+spec fn survives(name: Text, rounds: [Round]) -> Bool {
+  every round in rounds { not goes_out(name, round) }
+}
+
 spec fn left_in(tied: [Text], rounds: [Round]) -> [Text] {
-  tied.filter(name => every round in rounds { not goes_out(name, round) })
+  tied.filter(name => survives(name, rounds))
 }
 
 // Just those who are still in have a mark, but the only one who doesn't decline needs none.
@@ -69,7 +73,22 @@ pub fn check_marks(rounds: [Round], tied: [Text]) {
 
     has_clearance = round.has_clearance()
     still_in.retain(name => not puts_out(round.marks.get(name), has_clearance))
+    proof one_more_round(tied, rounds, at)
   }
+}
+
+proof fn one_more_round(tied: [Text], rounds: [Round], at: Int) {
+  require 0 <= at < rounds.size
+  claim left_in(tied, rounds[..at + 1])
+    == left_in(tied, rounds[..at]).filter(name => not goes_out(name, rounds[at]))
+  decreases tied.size
+
+  prove every name in tied {
+    survives(name, rounds[..at + 1])
+      == (survives(name, rounds[..at]) and not goes_out(name, rounds[at]))
+  }
+
+  if not tied.is_empty() { one_more_round(tied[..tied.size - 1], rounds, at) }
 }
 
 fn breach(round: Round, still_in: [Text], tied: [Text]) -> (Text, Breach)? {
@@ -176,4 +195,44 @@ pub fn best(name: Text, on_card: Height, rounds: [Round]) -> Height {
   }
 
   highest
+}
+
+pub spec fn is_better(own: Attempt?, other: Attempt?) -> Bool {
+  (own == :cleared and other == :failed) or (own != :declined and other == :declined)
+}
+
+// Where an athlete goes out, a rival who outlasts them has a better mark, and one who goes out with
+// them has the same.
+pub proof fn exits_follow_the_marks(rounds: [Round], tied: [Text], rival: Text, own: Text) {
+  require has_legal_marks(rounds, tied), tied.has(rival), tied.has(own)
+  claim if exit_of(own, rounds) is some(exit) {
+    marks = rounds[exit.round].marks
+    (not outlasts(exit_of(rival, rounds), exit) or is_better(marks.get(rival), marks.get(own)))
+      and (exit_of(rival, rounds) != exit or marks.get(rival) == marks.get(own))
+  }
+
+  if exit_of(own, rounds) is some(exit) { rivals_both_jump(rounds, tied, rival, own, exit.round) }
+}
+
+// Nobody clears a bar that's missed by someone who lasts as long.
+pub proof fn clearances_are_matched(rounds: [Round], tied: [Text], rival: Text, own: Text) {
+  require has_legal_marks(rounds, tied), tied.has(rival), tied.has(own)
+  require not outlasts(exit_of(own, rounds), exit_of(rival, rounds))
+  claim every at in 0..rounds.size {
+    rounds[at].marks.get(own) != :cleared or rounds[at].marks.get(rival) == :cleared
+  } by {
+    rivals_both_jump(rounds, tied, rival, own, at)
+  }
+}
+
+proof fn rivals_both_jump(rounds: [Round], tied: [Text], rival: Text, own: Text, at: Int) {
+  require has_legal_marks(rounds, tied), tied.has(rival), tied.has(own), 0 <= at < rounds.size
+
+  spec marks = rounds[at].marks
+  claim if marks.has(own) { survives(own, rounds[..at]) }
+  claim if marks.has(own) and marks.get(own) != :declined and survives(rival, rounds[..at]) {
+    marks.has(rival)
+  }
+
+  prove is_legal_round(rounds[at], left_in(tied, rounds[..at]))
 }

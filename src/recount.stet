@@ -2,7 +2,7 @@
 import ./cards { Card, Height, Mark }
 import ./countback { Rule, Tally, is_ahead, is_equal, tally, usual_rules }
 import ./cutoff { Cutoff, Qualification }
-import ./jump_off { Exit, Round, exit_of, has_legal_bars, has_legal_marks, outlasts }
+import ./jump_off { Exit, Round, exit_of, has_legal_bars, has_legal_marks, is_better, outlasts }
 import ./old_module { BadSheet }
 import ./ranking { Place }
 import ./sheet { Entry, Sheet }
@@ -122,9 +122,16 @@ spec fn are_placed(standings: [Standing], entries: [Entry]) -> Bool {
 }
 
 spec fn is_legal_jump_off(rounds: [Round], standings: [Standing]) -> Bool {
-  tied = standings.filter(standing => standing.takes_part())
-  has_legal_marks(rounds, tied.map(standing => standing.card.name))
-    and if tied.first() is some(first) { has_legal_bars(rounds, first.tally.best) }
+  has_legal_marks(rounds, tied_names(standings))
+    and if tied_best(standings) is some(best) { has_legal_bars(rounds, best) }
+}
+
+spec fn tied_names(standings: [Standing]) -> [Text] {
+  standings.filter(standing => standing.takes_part()).map(standing => standing.card.name)
+}
+
+spec fn tied_best(standings: [Standing]) -> Height? {
+  standings.filter(standing => standing.takes_part()).first()?.tally.best
 }
 
 pub fn Recount.new(given: Sheet, format: Format) -> Recount {
@@ -137,7 +144,10 @@ pub fn Recount.new(given: Sheet, format: Format) -> Recount {
 
   var standings = rank(given.entries, format)
   check_jump_off(given, standings)
+  spec ranked = standings
   settle(edit standings, given.rounds)
+  prove tallies(standings) == tallies(ranked)
+  proof same_athletes_take_part(standings, ranked)
   no_marks = given.entries.map(entry => entry.card).filter(card => tally(card) is none)
   proof each_entry_is_listed_once(given.entries)
   Recount { format, standings, no_marks, rounds: given.rounds }
@@ -149,6 +159,8 @@ fn rank(entries: [Entry], format: Format) -> List<Standing> {
   claim every standing in result {
     is_ranked(standing, tallies(result), format) and splits_failures(standing)
   }
+
+  claim every own in result { own.exit is none and own.place == own.card_place }
 
   placed = entries.filter(entry => tally(entry.card) is not none)
   field = placed.map(entry => tally(entry.card) else panic("it has a clearance"))
@@ -162,6 +174,8 @@ fn rank(entries: [Entry], format: Format) -> List<Standing> {
         and placed[done].old_place == standing.old_place
         and is_ranked(standing, field, format)
         and splits_failures(standing)
+        and standing.exit is none
+        and standing.place == standing.card_place
     }
 
     own = field[at]
@@ -205,20 +219,66 @@ fn check_jump_off(given: Sheet, standings: [Standing]) {
 }
 
 fn settle(edit standings: [Standing], rounds: [Round]) {
+  proved require every own in standings { own.exit is none and own.place == own.card_place }
+  claim differ_only_in_the_jump_off(standings, old standings)
+  claim every own in standings { is_settled(own, standings, rounds) }
+
   exits = jump_off.exits(standings.map(standing => standing.card.name), rounds)
   for at, edit standing in standings {
+    invariant standings.size == exits.size and every each, own in standings {
+      own == Standing {
+        ..(old standings)[each],
+        exit: if each < at and own.takes_part() { exits[each] } else { none },
+      }
+    }
+
     if standing.takes_part() { standing.exit = exits[at] }
   }
 
   field = standings.filter(standing => standing.takes_part()).map(standing => standing.exit)
-  for edit standing in standings {
+  spec unplaced = standings
+  for at, edit standing in standings {
+    invariant standings.size == unplaced.size and every each, own in standings {
+      own == Standing { ..unplaced[each], place: own.place }
+        and if each < at or not own.takes_part() { is_settled(own, unplaced, rounds) }
+    }
+
+    proof exits_count_alike(unplaced, standing.exit)
     if standing.takes_part() { standing.place = jump_off.place(standing.exit, field) }
+  }
+
+  prove every own in standings { is_settled(own, standings, rounds) } by {
+    same_exits_count_alike(standings, unplaced, own.exit)
+  }
+}
+
+spec fn differ_only_in_the_jump_off(after: [Standing], before: [Standing]) -> Bool {
+  after.size == before.size and every at, own in after {
+    own == Standing { ..before[at], exit: own.exit, place: own.place }
   }
 }
 
 // Unlike the tally's, this best height includes those cleared in the jump-off.
 pub fn Recount.best(self, standing: Standing) -> Height {
   jump_off.best(standing.card.name, standing.tally.best, @rounds)
+}
+
+proof fn exits_count_alike(standings: [Standing], own: Exit?) {
+  spec field = standings.filter(standing => standing.takes_part()).map(standing => standing.exit)
+  claim field.count(rival => rival == own)
+    == standings.count(rival => rival.takes_part() and rival.exit == own)
+  claim field.count(rival => outlasts(rival, own))
+    == standings.count(rival => rival.takes_part() and outlasts(rival.exit, own))
+}
+
+proof fn same_athletes_take_part(after: [Standing], before: [Standing]) {
+  require differ_only_in_the_jump_off(after, before)
+  claim tied_names(after) == tied_names(before) and tied_best(after) == tied_best(before)
+  decreases after.size
+
+  if not after.is_empty() {
+    same_athletes_take_part(after[..after.size - 1], before[..before.size - 1])
+  }
 }
 
 proof fn failures_split_at(marks: [Mark], height: Height) {
@@ -239,21 +299,163 @@ pub proof fn rivals_are_treated_fairly(recount: Recount, a: Standing, b: Standin
 
   spec rules = recount.format.rules
   claim if a.tally.best > b.tally.best { a.place.number < b.place.number }
-  claim (a.place.number < b.place.number) == is_ahead(a.tally, b.tally, rules)
-  claim (a.place.number == b.place.number) == is_equal(a.tally, b.tally, rules)
+  claim (a.card_place.number < b.card_place.number) == is_ahead(a.tally, b.tally, rules)
+  claim (a.card_place.number == b.card_place.number) == is_equal(a.tally, b.tally, rules)
+
+  // Only a jump-off can separate equals.
+  spec are_equal = is_equal(a.tally, b.tally, rules)
+  claim (a.place.number < b.place.number)
+    == (is_ahead(a.tally, b.tally, rules) or (are_equal and outlasts(a.exit, b.exit)))
+  claim (a.place.number == b.place.number) == (are_equal and a.exit == b.exit)
+  claim if are_equal and a.exit != b.exit { a.takes_part() and b.takes_part() }
   claim if a.place.number == b.place.number {
     a.place == b.place and a.qualification == b.qualification
   }
 
   claim if a.place.number < b.place.number and a.qualification == :out { b.qualification == :out }
 
+  card_places_follow_the_rules(recount, a, b)
+  jump_off_harms_nobody(recount, a, b)
+  jump_off_harms_nobody(recount, b, a)
+  if a.takes_part() and b.takes_part() {
+    lasting_longer_places_better(recount, a, b)
+    lasting_longer_places_better(recount, b, a)
+  }
+}
+
+proof fn card_places_follow_the_rules(recount: Recount, a: Standing, b: Standing) {
+  require recount.standings.has(a), recount.standings.has(b)
+
+  spec rules = recount.format.rules
+  claim (a.card_place.number < b.card_place.number) == is_ahead(a.tally, b.tally, rules)
+  claim (a.card_place.number == b.card_place.number) == is_equal(a.tally, b.tally, rules)
+  claim if a.card_place.number == b.card_place.number { a.card_place == b.card_place }
+
   ranking.places_follow_the_rules(a.tally, b.tally, tallies(recount.standings), rules, false)
 }
 
-// Whatever everyone does above their best heights, the places and the qualifiers are the same.
+proof fn lasting_longer_places_better(recount: Recount, a: Standing, b: Standing) {
+  require recount.standings.has(a), recount.standings.has(b), a.takes_part(), b.takes_part()
+  claim if outlasts(a.exit, b.exit) { a.place.number < b.place.number }
+  claim if a.exit == b.exit { a.place == b.place }
+}
+
+// Those who take part are just those who are equal with any one of them.
+proof fn the_tied_take_part(recount: Recount, own: Standing) {
+  require recount.standings.has(own), own.takes_part()
+  claim every rival in recount.standings {
+    rival.takes_part() == is_equal(rival.tally, own.tally, recount.format.rules)
+  } by {
+    card_places_follow_the_rules(recount, rival, own)
+  }
+}
+
+// A jump-off only orders those who tied for first.
+pub proof fn jump_off_harms_nobody(recount: Recount, a: Standing, b: Standing) {
+  require recount.standings.has(a), recount.standings.has(b)
+  claim if not a.takes_part() or recount.rounds.is_empty() { a.place == a.card_place }
+  claim if a.takes_part() and not b.takes_part() { a.place.number < b.place.number }
+
+  spec standings = recount.standings
+  spec rules = recount.format.rules
+  if a.takes_part() {
+    the_tied_take_part(recount, a)
+    prove if recount.rounds.is_empty() { a.place == a.card_place } by {
+      prove every rival in standings { rival.exit is none }
+      prove standings.count(rival => rival.takes_part() and rival.exit == a.exit)
+        == tallies(standings).count(rival => is_equal(rival, a.tally, rules))
+    }
+
+    prove a.place.number <= standings.count(rival => rival.takes_part())
+    if not b.takes_part() {
+      prove b.place.number == 1 + standings.count(rival => is_ahead(rival.tally, b.tally, rules))
+      prove every rival in standings {
+        not rival.takes_part() or is_ahead(rival.tally, b.tally, rules)
+      } by {
+        card_places_follow_the_rules(recount, rival, b)
+      }
+
+      prove standings.count(rival => rival.takes_part())
+        <= standings.count(rival => is_ahead(rival.tally, b.tally, rules))
+    }
+  }
+}
+
+// A place is one more than the number who are placed better, and is tied if someone else has it.
+pub proof fn places_count_the_rivals(recount: Recount, own: Standing) {
+  require recount.standings.has(own)
+  claim own.place.number
+    == 1 + recount.standings.count(rival => rival.place.number < own.place.number)
+  claim (own.place.tie != :untied)
+    == (recount.standings.count(rival => rival.place.number == own.place.number) > 1)
+
+  spec rules = recount.format.rules
+  if own.takes_part() {
+    prove every rival in recount.standings {
+      (rival.place.number < own.place.number)
+          == (rival.takes_part() and outlasts(rival.exit, own.exit))
+        and (rival.place.number == own.place.number)
+          == (rival.takes_part() and rival.exit == own.exit)
+    } by {
+      rivals_are_treated_fairly(recount, rival, own)
+      card_places_follow_the_rules(recount, rival, own)
+    }
+  } else {
+    prove every rival in recount.standings {
+      (rival.place.number < own.place.number) == is_ahead(rival.tally, own.tally, rules)
+        and (rival.place.number == own.place.number) == is_equal(rival.tally, own.tally, rules)
+    } by {
+      rivals_are_treated_fairly(recount, rival, own)
+      card_places_follow_the_rules(recount, rival, own)
+    }
+
+    tallies_count_alike(recount.standings, own.tally, rules)
+  }
+}
+
+proof fn tallies_count_alike(standings: [Standing], own: Tally, rules: [Rule]) {
+  claim tallies(standings).count(rival => is_ahead(rival, own, rules))
+    == standings.count(rival => is_ahead(rival.tally, own, rules))
+  claim tallies(standings).count(rival => is_equal(rival, own, rules))
+    == standings.count(rival => is_equal(rival.tally, own, rules))
+}
+
+// What an athlete who took part in a jump-off can rely on, beside another who did.
+pub proof fn jump_off_follows_the_marks(recount: Recount, a: Standing, b: Standing) {
+  require recount.standings.has(a), recount.standings.has(b), a.takes_part(), b.takes_part()
+  require a.place.number <= b.place.number
+
+  // In the round that an explanation quotes, the better place has the better mark, and a shared
+  // place has the same. If there's no such round, they're both still waiting.
+  claim match parting_round(a, b) {
+    some(at) => {
+      own = recount.rounds[at].marks.get(a.card.name)
+      other = recount.rounds[at].marks.get(b.card.name)
+      if a.place.number < b.place.number { is_better(own, other) } else { own == other }
+    }
+    none => a.place.number == b.place.number
+  }
+
+  claim parting_round(a, b) == parting_round(b, a)
+
+  // Nobody is placed behind a lower best.
+  claim recount.best(a) >= recount.best(b)
+
+  spec tied = tied_names(recount.standings)
+  rivals_are_treated_fairly(recount, a, b)
+  rivals_are_treated_fairly(recount, b, a)
+  jump_off.exits_follow_the_marks(recount.rounds, tied, a.card.name, b.card.name)
+  jump_off.clearances_are_matched(recount.rounds, tied, a.card.name, b.card.name)
+}
+
+// Whatever everyone does above their best heights on the cards, the same jump-off gives the same
+// places, and the qualifiers are the same.
 pub proof fn late_marks_change_nothing(a: Recount, b: Recount) {
   require a.format == b.format, a.standings.size == b.standings.size
   require every at, own in a.standings { is_same_up_to_best(own, b.standings[at]) }
+  require identical(a.rounds, b.rounds)
+  require a.rounds.is_empty()
+    or every at, own in a.standings { own.card.name == b.standings[at].card.name }
   claim every at, own in a.standings {
     own.place == b.standings[at].place and own.qualification == b.standings[at].qualification
   }
@@ -264,6 +466,23 @@ pub proof fn late_marks_change_nothing(a: Recount, b: Recount) {
   }
 
   prove tallies(a.standings) == tallies(b.standings)
+  prove every at, own in a.standings { own.card_place == b.standings[at].card_place }
+  prove every at, own in a.standings { own.exit == b.standings[at].exit }
+  prove every at, own in a.standings { own.place == b.standings[at].place } by {
+    same_exits_count_alike(a.standings, b.standings, own.exit)
+  }
+}
+
+proof fn same_exits_count_alike(a: [Standing], b: [Standing], exit: Exit?) {
+  require a.size == b.size
+  require every at, own in a {
+    own.card_place == b[at].card_place and own.exit == b[at].exit
+  }
+
+  claim a.count(rival => rival.takes_part() and rival.exit == exit)
+    == b.count(rival => rival.takes_part() and rival.exit == exit)
+  claim a.count(rival => rival.takes_part() and outlasts(rival.exit, exit))
+    == b.count(rival => rival.takes_part() and outlasts(rival.exit, exit))
 }
 
 spec fn is_same_up_to_best(a: Standing, b: Standing) -> Bool {
