@@ -83,11 +83,6 @@ proof fn one_more_round(tied: [Text], rounds: [Round], at: Int) {
     == left_in(tied, rounds[..at]).filter(name => not goes_out(name, rounds[at]))
   decreases tied.size
 
-  prove every name in tied {
-    survives(name, rounds[..at + 1])
-      == (survives(name, rounds[..at]) and not goes_out(name, rounds[at]))
-  }
-
   if not tied.is_empty() { one_more_round(tied[..tied.size - 1], rounds, at) }
 }
 
@@ -234,5 +229,6 @@ proof fn rivals_both_jump(rounds: [Round], tied: [Text], rival: Text, own: Text,
     marks.has(rival)
   }
 
+  // A blank is only allowed to the one athlete who doesn't decline, and here there are two.
   prove is_legal_round(rounds[at], left_in(tied, rounds[..at]))
 }

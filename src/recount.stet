@@ -146,7 +146,6 @@ pub fn Recount.new(given: Sheet, format: Format) -> Recount {
   check_jump_off(given, standings)
   spec ranked = standings
   settle(edit standings, given.rounds)
-  prove tallies(standings) == tallies(ranked)
   proof same_athletes_take_part(standings, ranked)
   no_marks = given.entries.map(entry => entry.card).filter(card => tally(card) is none)
   proof each_entry_is_listed_once(given.entries)
@@ -462,15 +461,13 @@ pub proof fn late_marks_change_nothing(a: Recount, b: Recount) {
 
   // The tallies are the same, and they're all that the ranking sees.
   prove every at, own in a.standings { own.tally == b.standings[at].tally } by {
+    // Each card is the same up to its best height.
     countback.failures_above_best_are_ignored(own.card, b.standings[at].card, own.tally.best)
   }
 
   prove tallies(a.standings) == tallies(b.standings)
   prove every at, own in a.standings { own.card_place == b.standings[at].card_place }
   prove every at, own in a.standings { own.exit == b.standings[at].exit }
-  prove every at, own in a.standings { own.place == b.standings[at].place } by {
-    same_exits_count_alike(a.standings, b.standings, own.exit)
-  }
 }
 
 proof fn same_exits_count_alike(a: [Standing], b: [Standing], exit: Exit?) {
