@@ -13,6 +13,7 @@ and the folder tmp/main.foreign that has to stay beside it.
     tmp/main recount examples/final.csv
     tmp/main recount examples/final.csv --ties at-best,failures,jumps
     tmp/main recount examples/final.csv --standard 2.35 --top 3
+    tmp/main recount examples/jump-off.csv
     tmp/main generate --seed 2 | tmp/main recount -
     tmp/main compare --count 5
     tmp/main compare --count 1000 --top 8 --totals-only
@@ -67,28 +68,73 @@ a last `xxo` that's cut to `xx` loses its clearance. And a misspelled name count
 Either cutoff makes it a qualification round, which has no jump-off. An athlete with no clearance
 (NM) has no place, and never qualifies.
 
+## A jump-off
+Any rounds come after the last height, in the order jumped, each in a column headed like `JO 1.91`.
+A cell is blank or one mark: `o`, `x`, or `r` for declining to jump. Final rounds with no marks are
+ignored. This is [examples/jump-off.csv](examples/jump-off.csv), and part of what it gives:
+
+    Athlete,1.84,1.88,1.91,JO 1.91,JO 1.89,JO 1.91
+    Ada,o,xo,xxx,x,o,x
+    Bea,o,xo,xxx,x,o,o
+    Cy,o,xo,xxx,x,x
+    Dee,xo,xo,xxx
+
+    Place  Athlete  Best  1.84  1.88  1.91  JO 1.91  JO 1.89  JO 1.91  Old place  Old number
+        1  Bea      1.91  o     xo    xxx   x        o        o        2          18879995    after jump-off
+        2  Ada      1.89  o     xo    xxx   x        o        x        1          18879995    after jump-off
+        3  Cy       1.88  o     xo    xxx   x        x                 3          18879995    after jump-off
+        4  Dee      1.88  xo    xo    xxx                              4          18879994
+
+    Bea, 1.91: from 2 to 1
+      Was behind, now ahead of: Ada
+        Old: 4 against 4 in failures on the whole card, so the order of the sheet decided.
+        New: o against x in round 3 of the jump-off, at 1.91.
+
+- **Who takes part:** just those who'd be marked for a jump-off, even after three failures or a
+  retirement. So with `--share-first` or a cutoff, nobody does.
+- **A round:** everyone still in has a mark. Those with `r` go out first. If that leaves one athlete,
+  they win, and their cell may be `o`, `x` or blank. Otherwise, if anyone clears, those who failed go
+  out. The last one in wins.
+- **The bar** starts at any height above the tied best. It rises 2 cm after a round with a clearance,
+  and falls 2 cm after a round with none.
+- **Places:** whoever goes out later places better, and those who go out together share a place. If
+  the marks end with several still in, they stay `=1` and marked `jump-off`. Everyone else who took
+  part is marked `after jump-off`.
+
+A jump-off that breaks these rules rejects the sheet. Best includes the heights cleared in it, but
+the tie rules and the old module never see its jumps.
+
 ## How sure it is
 **Proved,** of the names, marks, old numbers and old places that Python hands over:
 - A card is rejected exactly when it continues after three consecutive failures or a retirement, or
   goes back to a height that's over.
 - A sheet that Python can read is rejected exactly when it has such a card, a repeated or empty
-  name, or a control character in a name. Then `recount` prints no results, and exits with 1. Which
-  names count as the same, or as empty, is only tested.
+  name, a control character in a name, or a jump-off with a wrong bar or a wrong or missing mark.
+  Then `recount` prints no results, and exits with 1. Which names count as the same, or as empty, is
+  only tested.
 - Otherwise every athlete is in the recount once, with their own card. Those who cleared a height
   keep their own old number and old place.
-- Nothing above an athlete's best height affects anyone's place or qualification.
-- The higher clearance gets the better place, and at the same height the first rule that differs
-  decides. A place is one more than the number of athletes ahead.
-- Two athletes have the same place exactly when they're equal under every rule. They're marked for a
-  jump-off exactly when that's first place in a final, and first place isn't shared.
+- Nothing above the best height on an athlete's ordinary card affects anyone's place or
+  qualification.
+- The higher clearance on the ordinary card gets the better place, and at the same height the first
+  rule that differs decides. A place is one more than the number of athletes ahead.
+- Two athletes have the same place exactly when they're equal under every rule, and no jump-off has
+  parted them. Equals take part in a jump-off exactly when they tie for first in a final, and first
+  place isn't shared. They stay marked for it while they're in and someone else is too.
+- A jump-off changes nobody else's place, and everyone who takes part stays ahead of everyone else.
+- Of two who take part, whoever goes out later places better. In the round that an explanation picks
+  to quote, the better place has the better mark, and a shared place has the same mark. Best includes
+  the heights cleared in the jump-off, and is never lower for the better placed of the two.
 - The cutoffs work as above, and never leave out an athlete while taking one who did no better.
 - Every changed place is found once, and no other is. Its rivals are exactly the athletes whom the
   old and new places put on different sides of it, each once and with the right sides. There's at
-  least one, they all cleared the same height as the athlete, and they add up to the whole move.
+  least one, they all cleared the same height as the athlete on the ordinary card, and they add up
+  to the whole move.
 - Whenever two athletes change order, a cause is blamed. The old module is blamed exactly when its
   order isn't the one that the default tie rules give: for late failures if they changed how the two
   old numbers compare, and otherwise for the sheet's order. The supplied rules are blamed exactly
-  when they order the two differently from the default ones.
+  when they order the two differently from the default ones, before any jump-off. The jump-off is the
+  cause exactly when it parted two whom the rules left level.
 - The number of late failures, the number on the whole card, and the heights that an explanation
   picks to quote are the card's own. No height at or below the best is picked.
 - Each recount that's added to the totals raises them by just what it holds. A move across the cutoff
@@ -103,13 +149,16 @@ which total each cause goes under, and the library's view of which characters ar
 which the proofs about changed places rely on, and `compare` can read back each sheet that it
 generates. The program stops if either is false.
 
-**Only tested:** the Python module, and so the reading of sheets and the old numbers; the options,
-and that none is repeated; which competitions `compare` adds up; that generated cards are finished;
-and all that's printed, including which number goes where in an explanation. The whole output of
-`recount` and `compare` is compared with a plain model, src/plain.tests, which works from the
-sheet's letters alone. Causes are also compared with the old module's own numbers for the same cards
-with the late failures erased. Names are tested on drawn sheets of known athletes, retyped with
-other case, accents, spaces and invisible characters.
+**Only tested:** the Python module, and so the reading of sheets, with a jump-off's headings and
+cells, and the old numbers; the line that a rejection gives; the options, and that none is repeated;
+which competitions `compare` adds up; that generated cards are finished; and all that's printed,
+including which number goes where in an explanation. The whole output of `recount` and `compare` is
+compared with a plain model, src/plain.tests, which works from the sheet's letters alone. So are
+drawn jump-offs, legal or not, and every way to mark two rounds for three athletes. Causes are also
+compared with the old module's own numbers for the same cards with the late failures erased. Names
+are tested on drawn sheets of known athletes, retyped with other case, accents, spaces and invisible
+characters.
 
 Time, memory and output grow with the square of the field. 10,000 generated athletes take about four
-seconds and 330 MB. The worst case is one large tie: 5,000 equals take five seconds and 1.2 GB.
+seconds and 330 MB. The worst case is one large tie: 5,000 equals take five seconds and 1.2 GB, and
+2,000 who go out of a jump-off one at a time take about as much.

@@ -17,6 +17,19 @@ awk 'BEGIN {
 grep -qx 'Ada, 9.98: from 2 to =1, for a jump-off' out
 grep -q 'Old: 1999 against 1996 in failures' out
 
+# 500 equals all fail and all clear by turns, until the last of them alone clears in round 1,000.
+awk 'BEGIN {
+  for (round = 1; round < 1000; round++) {
+    bars = bars (round % 2 ? ",JO 2.29" : ",JO 2.27"); cells = cells (round % 2 ? ",x" : ",o")
+  }
+  print "Athlete,2.25,2.29" bars ",JO 2.27"
+  for (at = 1; at <= 500; at++) print "A" at ",o,xxx" cells (at < 500 ? ",x" : ",o")
+}' > tied.csv
+"$PROGRAM" recount tied.csv > out
+test "$(grep -cE '^ *=2 .* after jump-off$' out)" = 499
+grep -qx 'A500, 2.27: from 500 to 1' out
+grep -q 'New: o against x in round 1000 of the jump-off, at 2.27.' out
+
 "$PROGRAM" compare --count 2000 --totals-only > out
 grep -qE '^Competitions +2,000$' out
 grep -qE 'by failures above the best height +[1-9]' out

@@ -5,6 +5,8 @@ examples=$(dirname "$0")/../examples
 
 "$PROGRAM" recount "$examples/final.csv" > out
 diff "$examples/final.txt" out
+"$PROGRAM" recount "$examples/jump-off.csv" > out
+diff "$examples/jump-off.txt" out
 
 code=0
 printf 'Athlete,2.00,2.05\nAda,xx-,xo\n' | "$PROGRAM" recount - > out 2> err || code=$?
