@@ -200,6 +200,7 @@ pub spec fn is_better(own: Attempt?, other: Attempt?) -> Bool {
 // them has the same.
 pub proof fn exits_follow_the_marks(rounds: [Round], tied: [Text], rival: Text, own: Text) {
   require has_legal_marks(rounds, tied), tied.has(rival), tied.has(own)
+  require rounds.size <= Int.max_value()  // An Exit has to hold a round's index.
   claim if exit_of(own, rounds) is some(exit) {
     marks = rounds[exit.round].marks
     (not outlasts(exit_of(rival, rounds), exit) or is_better(marks.get(rival), marks.get(own)))
@@ -212,12 +213,24 @@ pub proof fn exits_follow_the_marks(rounds: [Round], tied: [Text], rival: Text, 
 // Nobody clears a bar that's missed by someone who lasts as long.
 pub proof fn clearances_are_matched(rounds: [Round], tied: [Text], rival: Text, own: Text) {
   require has_legal_marks(rounds, tied), tied.has(rival), tied.has(own)
-  require not outlasts(exit_of(own, rounds), exit_of(rival, rounds))
+  require rounds.size <= Int.max_value(), not outlasts(exit_of(own, rounds), exit_of(rival, rounds))
   claim every at in 0..rounds.size {
     rounds[at].marks.get(own) != :cleared or rounds[at].marks.get(rival) == :cleared
   } by {
     rivals_both_jump(rounds, tied, rival, own, at)
+
+    // Whoever clears is still in after that round, and so the rival is too.
+    exit_is_first(own, rounds, at)
+    exit_is_first(rival, rounds, at)
   }
+}
+
+proof fn exit_is_first(name: Text, rounds: [Round], at: Int) {
+  require 0 <= at < rounds.size <= Int.max_value()
+
+  spec last = exit_of(name, rounds)?.round else rounds.size
+  claim survives(name, rounds[..at]) == (last >= at)
+  claim if last >= at { goes_out(name, rounds[at]) == (last == at) }
 }
 
 proof fn rivals_both_jump(rounds: [Round], tied: [Text], rival: Text, own: Text, at: Int) {
