@@ -1,9 +1,11 @@
 # Notes
 
 ## Open questions
-- **Does an `r` place behind an `x` that goes out in the same round of a jump-off?** "Those with `r`
-  go out first" is taken to mean that it does. So `o`, `x` and `r` in one round give places 1, 2 and
-  3, and not 1, =2 and =2.
+- **What should happen to reserves who share a place?** The ticket takes "the first N", marked `R1`,
+  `R2` and so on. Among equals, that would let the order of the sheet decide who's a reserve and
+  who's called first, against rules 3 and 5. So equals share a number, as they do a place (`R1`, `R1`,
+  `R3`), and a tie for the last number is all marked, even if that makes more than N. The officials
+  have to choose between two with the same number.
 
 ## Rules that must always hold
 1. Failures above an athlete's best cleared height on the ordinary card never affect a tie-break, and
@@ -14,6 +16,7 @@
    Only a jump-off's marks can separate them.
 4. A card that continues after three consecutive failures is rejected, and no legal card is.
 5. A cutoff never splits athletes who are equal, and never takes one over another who placed better.
+   The reserves are a cutoff too.
 6. Every changed place is explained from the cards, and the explanation accounts for the whole move.
    Nothing that a jump-off decided is blamed on the tie rules.
 7. Every generated competition is valid.
@@ -23,12 +26,16 @@
 10. A jump-off only orders those who tied for first. Nobody else's place changes, and none of them
     falls behind anyone else.
 11. A jump-off that breaks its rules is rejected, and no legal one is.
+12. Naming reserves changes nobody's place, and nobody's Q or q.
+13. A reserve always has a place, and is never also a qualifier.
 
 ## Other rules that a user would notice
 - Tie rules are named on the command line, in order. The default is the usual countback: fewest
   jumps at the best height, then fewest failures up to and including it. A rule that's repeated
   within one `--ties` is accepted, and changes no place.
 - Only a tie for first place in a final goes to a jump-off, unless first place is shared.
+- In one round of a jump-off, an athlete who declines places behind one who fails. So `o`, `x` and
+  `r` give places 1, 2 and 3.
 - A jump-off's final rounds with no marks are ignored whatever their bars, and even if nobody takes
   part. Their headings still need a proper height.
 - A heading is a JO heading if it starts with JO and no letter follows. It needs a space before its
@@ -56,5 +63,6 @@
   module left in the order of the sheet, and that an added rule breaks the other way, counts under
   each.
 - The old module has no cutoffs, so "now qualifies" compares with the same cutoff on the old places.
+- A reserve hasn't qualified, so the explanations and the totals read the same with `--reserves`.
 - A repeated option is reported before any other fault in the command line, and even beside `--help`.
 - Athletes who share a place are listed in the order of the sheet.
