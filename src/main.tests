@@ -505,3 +505,29 @@ test "the last two share first when they both decline" with scenarios {
     """
   expect_recount(input, body)
 }
+
+test "an athlete who declines places behind one who fails in the same round" with scenarios {
+  input = """
+    Athlete,2.20,2.25,2.29,JO 2.29
+    Ada,o,o,xxx,o
+    Bea,o,o,xxx,r
+    Cy,o,o,xxx,x
+    """
+  body = """
+    Place  Athlete  Best  2.20  2.25  2.29  JO 2.29  Old place  Old number
+        1  Ada      2.29  o     o     xxx   o        1          22589996    after jump-off
+        2  Cy       2.25  o     o     xxx   x        3          22589996    after jump-off
+        3  Bea      2.25  o     o     xxx   r        2          22589996    after jump-off
+
+    Cy, 2.25: from 3 to 2
+      Was behind, now ahead of: Bea
+        Old: 3 against 3 in failures on the whole card, so the order of the sheet decided.
+        New: x against r in round 1 of the jump-off, at 2.29.
+
+    Bea, 2.25: from 2 to 3
+      Was ahead of, now behind: Cy
+        Old: 3 against 3 in failures on the whole card, so the order of the sheet decided.
+        New: r against x in round 1 of the jump-off, at 2.29.
+    """
+  expect_recount(input, body)
+}
