@@ -6,7 +6,7 @@ import ./ranking
 pub type PlaceCount = Int where it >= 1, "must be at least 1"
 
 // A final has neither a standard nor a number of places.
-pub data Cutoff { standard: Height? = none, top: PlaceCount? = none }
+pub data Cutoff { standard: Height? = none, top: PlaceCount? = none, reserves: PlaceCount? = none }
 
 pub type Qualification = by_height | by_place | out
 

@@ -262,6 +262,16 @@ pub fn Recount.best(self, standing: Standing) -> Height {
   jump_off.best(standing.card.name, standing.tally.best, @rounds)
 }
 
+// Returns a reserve's number in line. It's counted as a place is, so equals share a number, and a
+// tie for the last one is never split.
+pub fn Recount.reserve(self, own: Standing) -> Int? {
+  wanted = try @format.cutoff.reserves
+  if own.qualification != :out { return none }
+  ahead =
+    @standings.count(rival => rival.qualification == :out and rival.place.number < own.place.number)
+  if ahead < wanted { ahead + 1 } else { none }
+}
+
 proof fn exits_count_alike(standings: [Standing], own: Exit?) {
   spec field = standings.filter(standing => standing.takes_part()).map(standing => standing.exit)
   claim field.count(rival => rival == own)
