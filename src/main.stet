@@ -43,7 +43,11 @@ data FormatOptions {
   share_first: Bool,  // share first place, with no jump-off
   standard: Height?,  // qualify everyone who clears this height
   top: PlaceCount?,   // qualify the first N places, with everyone who shares the last
+  // mark the next N as reserves, ties included; needs --standard or --top
+  reserves: PlaceCount?,
 }
+  where reserves is none or standard is not none or top is not none,
+    "--reserves needs --standard or --top"
 
 Options is cli.Cli { command as "COMMAND" }
 
@@ -52,7 +56,10 @@ CompareOptions is cli.Cli { count as "--count N" }
 FieldOptions is cli.Cli { seed as "--seed N", athletes as "--athletes N" }
 
 FormatOptions is cli.Cli {
-  ties as "--ties RULE,...", standard as "--standard METRES", top as "--top N"
+  ties as "--ties RULE,...",
+  standard as "--standard METRES",
+  top as "--top N",
+  reserves as "--reserves N"
 }
 
 data TieRules { rules: List<Rule> }
@@ -81,7 +88,7 @@ fn FormatOptions.format(self) -> Format {
   Format {
     rules: @ties.rules,
     shares_first: @share_first,
-    cutoff: Cutoff { standard: @standard, top: @top },
+    cutoff: Cutoff { standard: @standard, top: @top, reserves: @reserves },
   }
 }
 

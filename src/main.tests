@@ -114,7 +114,9 @@ fn expect_repeated(option: Str, ran: CommandResult) {
 
 test "no command takes any option twice, even with the same value" with scenarios {
   field: List<Str> = ["--seed 3", "--athletes 4"]
-  format: List<Str> = ["--ties jumps", "--share-first", "--standard 2.29", "--top 8"]
+  format: List<Str> = [
+    "--ties jumps", "--share-first", "--standard 2.29", "--top 8", "--reserves 2",
+  ]
   with_tool(() => {
     expect_repeated("--top", run_command("compare --count 2 --top 8 --top=8"))
     expect_repeated("--help", run_command("generate -h --help"))
@@ -153,10 +155,10 @@ fn listed_in(help: Str) -> List<Text> {
 // An option that's added to the program has to be added here too. Several share a value.
 const samples: List<Text> = [
   "--count 3", "--totals-only", "--seed 3", "--athletes 3", "--ties jumps,jumps", "--share-first",
-  "--standard 3", "--top 3",
+  "--standard 3", "--top 3", "--reserves 3",
 ]
 
-test "a command line is refused just when it repeats an option, of any that the help lists" (
+test "the help's options are refused just when one is repeated, or --reserves has no cutoff" (
   picks: List<(u8, Bool)>,
 ) with scenarios {
   with_tool(() => {
@@ -172,7 +174,13 @@ test "a command line is refused just when it repeats an option, of any that the 
       }
 
       ran = run_command(if command == "recount" { "{line} final.csv" } else { line })
-      if repeated is some(name) { expect_repeated(name, ran) } else { expect ran.exit_code == 0 }
+      if repeated is some(name) {
+        expect_repeated(name, ran)
+      } else if given.has("--reserves") and not given.has("--standard") and not given.has("--top") {
+        expect_wrong_reserves(ran)
+      } else {
+        expect ran.exit_code == 0
+      }
     }
   })
 }
@@ -530,4 +538,159 @@ test "an athlete who declines places behind one who fails in the same round" wit
         New: r against x in round 1 of the jump-off, at 2.29.
     """
   expect_recount(input, body)
+}
+
+fn expect_round(options: Str, input: Str, rest: Str) {
+  ties = "Ties: fewest jumps at the best height, then fewest failures up to the best height."
+  with_tool(() => {
+    expect run_command("recount - {options}", input: input)
+      == CommandResult { exit_code: 0, stdout: "{ties}\n{rest}\n" }
+  })
+}
+
+const heat = """
+  Athlete,1.84,1.88,1.91
+  Ada,xo,xxx
+  Bea,o,o,o
+  Cy,o,o,xo
+  Dee,o,xo,xxx
+  Eve,xxx
+  """
+
+test "the reserves follow the new places, and a reserve no longer qualifies" with scenarios {
+  input = """
+    Athlete,2.20,2.25,2.29
+    Ada,o,o,o
+    Bea,o,xo,xxx
+    Cy,xo,xo,r
+    Dee,o,xxx
+    Eve,xo,xxx
+    Fay,xxx
+    """
+  rest = """
+    q: placed in the top 2, ties included.
+    R: reserves, the next 2 in line.
+
+    Place  Athlete  Best  2.20  2.25  2.29  Old place  Old number
+        1  Ada      2.29  o     o     o     1          22989999    q
+        2  Bea      2.25  o     xo    xxx   3          22579995    q
+        3  Cy       2.25  xo    xo    r     2          22579997    R1
+        4  Dee      2.20  o     xxx         4          22089996    R2
+        5  Eve      2.20  xo    xxx         5          22079995
+           Fay      NM    xxx
+
+    Bea, 2.25: from 3 to 2, and now qualifies
+      Was behind, now ahead of: Cy
+        Old: 4 against 2 in failures on the whole card.
+             Of those, 3 (xxx at 2.29) against 0 were above 2.25, and shouldn't have mattered.
+        New: 1 against 2 in failures up to the best height.
+
+    Cy, 2.25: from 2 to 3, and no longer qualifies
+      Was ahead of, now behind: Bea
+        Old: 2 against 4 in failures on the whole card.
+             Of those, 0 against 3 (xxx at 2.29) were above 2.25, and shouldn't have mattered.
+        New: 2 against 1 in failures up to the best height.
+    """
+  expect_round("--top 2 --reserves 2", input, rest)
+}
+
+test "the reserves start below the last Q, even past the number of places" with scenarios {
+  rest = """
+    Q: cleared 1.91 or higher.
+    q: placed in the top 1, ties included.
+    R: reserves, the next 1 in line.
+
+    Place  Athlete  Best  1.84  1.88  1.91  Old place  Old number
+        1  Bea      1.91  o     o     o     1          19189999    Q
+        2  Cy       1.91  o     o     xo    2          19179998    Q
+        3  Dee      1.88  o     xo    xxx   3          18879995    R1
+        4  Ada      1.84  xo    xxx         4          18479995
+           Eve      NM    xxx
+
+    No place changed.
+    """
+  expect_round("--standard 1.91 --top 1 --reserves 1", heat, rest)
+}
+
+test "an athlete with no clearance is never a reserve, even with room to spare" with scenarios {
+  rest = """
+    Q: cleared 1.91 or higher.
+    q: placed in the top 3, ties included.
+    R: reserves, the next 5 in line.
+
+    Place  Athlete  Best  1.84  1.88  1.91  Old place  Old number
+        1  Bea      1.91  o     o     o     1          19189999    Q
+        2  Cy       1.91  o     o     xo    2          19179998    Q
+        3  Dee      1.88  o     xo    xxx   3          18879995    q
+        4  Ada      1.84  xo    xxx         4          18479995    R1
+           Eve      NM    xxx
+
+    No place changed.
+    """
+  expect_round("--standard 1.91 --top 3 --reserves 5", heat, rest)
+}
+
+test "if nobody qualified, the winner is the first reserve" with scenarios {
+  rest = """
+    Q: cleared 1.94 or higher.
+    R: reserves, the next 2 in line.
+
+    Place  Athlete  Best  1.84  1.88  1.91  Old place  Old number
+        1  Bea      1.91  o     o     o     1          19189999    R1
+        2  Cy       1.91  o     o     xo    2          19179998    R2
+        3  Dee      1.88  o     xo    xxx   3          18879995
+        4  Ada      1.84  xo    xxx         4          18479995
+           Eve      NM    xxx
+
+    No place changed.
+    """
+  expect_round("--standard 1.94 --reserves 2", heat, rest)
+}
+
+test "the heading gives the number of reserves even if there are none" with scenarios {
+  rest = """
+    q: placed in the top 4, ties included.
+    R: reserves, the next 2 in line.
+
+    Place  Athlete  Best  1.84  1.88  1.91  Old place  Old number
+        1  Bea      1.91  o     o     o     1          19189999    q
+        2  Cy       1.91  o     o     xo    2          19179998    q
+        3  Dee      1.88  o     xo    xxx   3          18879995    q
+        4  Ada      1.84  xo    xxx         4          18479995    q
+           Eve      NM    xxx
+
+    No place changed.
+    """
+  expect_round("--top 4 --reserves 2", heat, rest)
+}
+
+test "the order of the sheet never chooses between equal reserves" with scenarios {
+  with_tool(() => {
+    equals = each("Bea,o,xxx\nCy,o,r", "Cy,o,r\nBea,o,xxx")
+    write_file("tied.csv", "Athlete,2.20,2.25\nAda,o,o\n{equals}\nDee,xo,xxx\n")
+    (wanted, last) = each((1, ""), (2, ""), (3, " R3"))
+    lines = lines_of("recount tied.csv --top 1 --reserves {wanted}")
+    expect lines.has("=2 Bea 2.20 o xxx 3 22089996 R1")
+      and lines.has("=2 Cy 2.20 o r 2 22089999 R1")
+    expect lines.has("4 Dee 2.20 xo xxx 4 22079995{last}")
+  })
+}
+
+fn expect_wrong_reserves(ran: CommandResult) {
+  (complaint, _) = ran.stderr.cut('\n')
+  expect ran.exit_code == 2 and ran.stdout == "" and complaint.contains("--reserves")
+}
+
+test "--reserves needs a cutoff, and a whole number that's at least 1" with scenarios {
+  with_tool(() => {
+    for command in ["recount -", "compare"] {
+      expect_wrong_reserves(run_command("{command} --reserves 2", input: heat))
+      expect_wrong_reserves(run_command("{command} --share-first --reserves 2", input: heat))
+      for wrong in ["0", "-1", "1.5", "two", ""] {
+        expect_wrong_reserves(run_command("{command} --top 2 --reserves {wrong}", input: heat))
+      }
+
+      expect listed_in("{command} --help").has("--reserves")
+    }
+  })
 }

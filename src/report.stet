@@ -9,6 +9,10 @@ pub fn heading(format: Format) -> Text {
   var text = "Ties: {if format.rules.is_empty() { "not broken" } else { rules }}.\n"
   if format.cutoff.standard is some(height) { text.add("Q: cleared {height} or higher.\n") }
   if format.cutoff.top is some(top) { text.add("q: placed in the top {top}, ties included.\n") }
+  if format.cutoff.reserves is some(wanted) {
+    text.add("R: reserves, the next {wanted} in line.\n")
+  }
+
   text
 }
 
@@ -26,7 +30,7 @@ pub fn results(recount: Recount) -> Text {
     row += cells(standing.card, heights)
     row += recount.rounds.map(round => round.cell(standing.card.name))
     row += ["{standing.old_place}", "{standing.old_score}"]
-    row += notes(standing)
+    row += notes(standing, recount.reserve(standing))
     rows.push(row)
   }
 
@@ -48,11 +52,13 @@ pub fn place_text(place: Place) -> Text {
   if place.tie == :untied { "{place.number}" } else { "={place.number}" }
 }
 
-fn notes(standing: Standing) -> List<Text> {
+fn notes(standing: Standing, reserve: Int?) -> List<Text> {
   match standing.qualification {
     :by_height => ["Q"]
     :by_place => ["q"]
-    :out => if standing.place.tie == :jump_off {
+    :out => if reserve is some(number) {
+      ["R{number}"]
+    } else if standing.place.tie == :jump_off {
       ["jump-off"]
     } else if standing.takes_part() {
       ["after jump-off"]
