@@ -280,6 +280,11 @@ const formats: List<(Text, Supplied)> = [
   ("--ties jumps,at-best --top 4", Supplied { rules: ["jumps", "at-best"], top: 4 }),
   ("--ties failures --standard 2.29", Supplied { rules: ["failures"], standard: "2.29" }),
   ("--standard 2.33 --top 6", Supplied { standard: "2.33", top: 6 }),
+  ("--top 3 --reserves 3", Supplied { top: 3, reserves: 3 }),
+  (
+    "--ties none --standard 2.29 --reserves 2",
+    Supplied { rules: [], standard: "2.29", reserves: 2 },
+  ),
 ]
 
 test "recount and compare print just what the plain model does" with scenarios {
@@ -673,6 +678,14 @@ test "the order of the sheet never chooses between equal reserves" with scenario
     expect lines.has("=2 Bea 2.20 o xxx 3 22089996 R1")
       and lines.has("=2 Cy 2.20 o r 2 22089999 R1")
     expect lines.has("4 Dee 2.20 xo xxx 4 22079995{last}")
+  })
+}
+
+test "the totals are the same with reserves as without" with scenarios {
+  with_tool(() => {
+    command = "compare --count 20 --top 6 --totals-only"
+    expect run_command("{command} --reserves 2").stdout
+      == run_command(command).stdout.replace("\n\n", "\nR: reserves, the next 2 in line.\n\n")
   })
 }
 

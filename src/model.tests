@@ -136,6 +136,32 @@ test "what's printed matches a plain model" (
   expect explain.changes_text(changes.find(recounted), recounted) == model.explanations()
 }
 
+// The copies of each athlete make ties likely.
+test "the reserves match a plain model, and their marks are all that they change" (
+  drawn: SmallField,
+  rules: FewRules,
+  top: Top?,
+  has_standard: Bool,
+  reserves: Top,
+) {
+  field = drawn + drawn.first_items(3)
+  standard: Height? = if has_standard or top is none { 2.05 } else { none }
+  given = sheet.read(sheet_of(field))
+  marked = Recount(given, Format { rules, cutoff: Cutoff { standard, top, reserves } })
+  unmarked = Recount(given, Format { rules, cutoff: Cutoff { standard, top } })
+  model = Model(sheet_of(field), Supplied {
+    rules: rules.map(rule => "{rule.word}"),
+    standard: standard.map(height => "{height}"),
+    top,
+    reserves,
+  })
+
+  expect report.results(marked) == model.results()
+  expect marked.standings == unmarked.standings
+  expect explain.changes_text(changes.find(marked), marked)
+    == explain.changes_text(changes.find(unmarked), unmarked)
+}
+
 // Returns whether the sheet was accepted.
 fn expect_as_modeled(text: Str, format: Format, supplied: Supplied) -> Bool {
   model = Model(text, supplied) catch illegal {

@@ -8,6 +8,7 @@ pub data Supplied {
   shares_first: Bool = false,
   standard: Text? = none,
   top: Int? = none,
+  reserves: Int? = none,
 }
 
 // There's a cell for every height, and a jump for every round of the jump-off.
@@ -156,6 +157,14 @@ fn Model.qualifies(self, row: Row, place: Int) -> Text {
 
 fn Model.by_place(self) -> List<Row> { @placed.sorted_by(row => (row.place, row.at)) }
 
+// Going down the results, the first N who didn't qualify are numbered in turn. Anyone who shares a
+// place with one of them gets the first number at that place.
+fn Model.reserve(self, row: Row) -> Text? {
+  waiting = @by_place().filter(other => @qualifies(other, other.place) == "")
+  at = try waiting.first_items(try @supplied.reserves).find_where(other => other.place == row.place)
+  "R{at + 1}"
+}
+
 // A height at which nobody has a mark has no column.
 fn Model.columns(self, cells: [Text]) -> List<Text> {
   rows = @placed + @unplaced
@@ -179,7 +188,7 @@ pub fn Model.results(self) -> Text {
     } else if row.takes_part {
       "after jump-off"
     } else {
-      @qualifies(row, row.place)
+      @reserve(row) else @qualifies(row, row.place)
     }
 
     var line = [@place_text(row), row.name, @highest(row)] + @columns(row.cells) + row.jumps
@@ -307,6 +316,7 @@ pub fn heading(supplied: Supplied) -> Text {
   var text = if rules.is_empty() { "Ties: not broken.\n" } else { "Ties: {rules}.\n" }
   if supplied.standard is some(height) { text.add("Q: cleared {height} or higher.\n") }
   if supplied.top is some(top) { text.add("q: placed in the top {top}, ties included.\n") }
+  if supplied.reserves is some(next) { text.add("R: reserves, the next {next} in line.\n") }
   text
 }
 
