@@ -528,7 +528,6 @@ pub proof fn reserves_are_fair(recount: Recount, a: Standing, b: Standing) {
   }
 
   rivals_are_treated_fairly(recount, a, b)
-  rivals_are_treated_fairly(recount, b, a)
 }
 
 // Two recounts of one sheet, which differ only in the reserves that were asked for, give everyone
@@ -547,9 +546,7 @@ pub proof fn reserves_change_nothing(a: Recount, b: Recount, entries: [Entry]) {
   prove tallies(a.standings) == tallies(b.standings)
   prove every at, own in a.standings { own.card_place == b.standings[at].card_place }
   prove every at, own in a.standings { own.exit == b.standings[at].exit }
-  prove every at, own in a.standings { own.place == b.standings[at].place } by {
-    same_exits_count_alike(a.standings, b.standings, own.exit)
-  }
+  prove every at, own in a.standings { own.place == b.standings[at].place }
 }
 
 // Nobody with a place is left unmarked until there are as many reserves as were asked for.
