@@ -13,6 +13,7 @@ and the folder tmp/main.foreign that has to stay beside it.
     tmp/main recount examples/final.csv
     tmp/main recount examples/final.csv --ties at-best,failures,jumps
     tmp/main recount examples/final.csv --standard 2.35 --top 3
+    tmp/main recount examples/final.csv --top 2 --reserves 3
     tmp/main recount examples/jump-off.csv
     tmp/main generate --seed 2 | tmp/main recount -
     tmp/main compare --count 5
@@ -64,9 +65,15 @@ a last `xxo` that's cut to `xx` loses its clearance. And a misspelled name count
 | `--share-first` | Athletes who tie for first share it. Otherwise they're marked for a jump-off. |
 | `--standard METRES` | Everyone who clears this height or more qualifies (Q). |
 | `--top N` | Everyone else placed N or better qualifies too (q), so a tie for the last place all goes through. |
+| `--reserves N` | The next N who have a place but didn't qualify are the reserves: R1, R2 and so on. It needs `--standard` or `--top`. |
 
-Either cutoff makes it a qualification round, which has no jump-off. An athlete with no clearance
-(NM) has no place, and never qualifies.
+Either of `--standard` and `--top` makes it a qualification round, which has no jump-off. An athlete
+with no clearance (NM) has no place, and is never a qualifier or a reserve.
+
+Reserves who share a place share a number, so two who are R1 leave no R2, and the officials have to
+choose between them. A tie for the last number is all marked, so there can be more than N. The
+command above with `--reserves 3` marks four: R1, R2, R3 and R3. A reserve hasn't qualified, so the
+explanations and the totals read as they do without the option.
 
 ## A jump-off
 Any rounds come after the last height, in the order jumped, each in a column headed like `JO 1.91`.
@@ -126,6 +133,11 @@ the tie rules and the old module never see its jumps.
   to quote, the better place has the better mark, and a shared place has the same mark. Best includes
   the heights cleared in the jump-off, and is never lower for the better placed of the two.
 - The cutoffs work as above, and never leave out an athlete while taking one who did no better.
+- A reserve has a place, is never a qualifier, and is behind every qualifier. Their number is one
+  more than the number ahead of them who didn't qualify, and they're a reserve exactly when that's N
+  or less. So equals get the same number, nobody is passed over for an athlete who placed worse, and
+  there are at least N reserves unless everyone with a place is a qualifier or a reserve.
+- Asking for reserves changes nobody's place, and nobody's Q or q.
 - Every changed place is found once, and no other is. Its rivals are exactly the athletes whom the
   old and new places put on different sides of it, each once and with the right sides. There's at
   least one, they all cleared the same height as the athlete on the ordinary card, and they add up
@@ -152,12 +164,12 @@ generates. The program stops if either is false.
 **Only tested:** the Python module, and so the reading of sheets, with a jump-off's headings and
 cells, and the old numbers; the line that a rejection gives; the options, and that none is repeated;
 which competitions `compare` adds up; that generated cards are finished; and all that's printed,
-including which number goes where in an explanation. The whole output of `recount` and `compare` is
-compared with a plain model, src/plain.tests, which works from the sheet's letters alone. So are
-drawn jump-offs, legal or not, and every way to mark two rounds for three athletes. Causes are also
-compared with the old module's own numbers for the same cards with the late failures erased. Names
-are tested on drawn sheets of known athletes, retyped with other case, accents, spaces and invisible
-characters.
+including which number goes where in an explanation, the reserves' marks, and that reserves leave the
+explanations and the totals alone. The whole output of `recount` and `compare` is compared with a
+plain model, src/plain.tests, which works from the sheet's letters alone. So are drawn jump-offs,
+legal or not, and every way to mark two rounds for three athletes. Causes are also compared with the
+old module's own numbers for the same cards with the late failures erased. Names are tested on drawn
+sheets of known athletes, retyped with other case, accents, spaces and invisible characters.
 
 Time, memory and output grow with the square of the field. 10,000 generated athletes take about four
 seconds and 330 MB. The worst case is one large tie: 5,000 equals take five seconds and 1.2 GB, and

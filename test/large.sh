@@ -6,6 +6,11 @@ set -eu
 "$PROGRAM" recount many.csv --top 12 > out
 test "$(grep -cE '^ *(=?[0-9]+ |.* NM )' out)" = 3000
 
+# With room for them all, everyone with a place is a qualifier or a reserve, and nothing else changes.
+"$PROGRAM" recount many.csv --top 12 --reserves 3000 > marked
+test "$(grep -cE ' (q|R[0-9]+)$' marked)" = "$(grep -cE '^ *=?[0-9]+ ' out)"
+sed -E '/^R: /d; s/ +R[0-9]+$//' marked | cmp - out
+
 # The fullest cards there can be: two failures at every height from 0.01 to 9.98.
 awk 'BEGIN {
   for (cm = 1; cm <= 998; cm++) { heights = heights sprintf(",%.2f", cm / 100); cells = cells ",xxo" }
