@@ -112,7 +112,11 @@ A jump-off that breaks these rules rejects the sheet. Best includes the heights 
 the tie rules and the old module never see its jumps.
 
 ## How sure it is
-**Proved,** of the names, marks, old numbers and old places that Python hands over:
+The proofs start after Python has read the sheet, and stop before anything is put into words. They
+don't rule out a crash. Below, a "card" leaves out any jump-off, and "late failures" are those above
+the card's best height.
+
+**Proved, of the sheet:**
 - A card is rejected exactly when it continues after three consecutive failures or a retirement, or
   goes back to a height that's over.
 - A sheet that Python can read is rejected exactly when it has such a card, a repeated or empty
@@ -121,55 +125,69 @@ the tie rules and the old module never see its jumps.
   only tested.
 - Otherwise every athlete is in the recount once, with their own card. Those who cleared a height
   keep their own old number and old place.
-- Nothing above the best height on an athlete's ordinary card affects anyone's place or
-  qualification.
-- The higher clearance on the ordinary card gets the better place, and at the same height the first
-  rule that differs decides. A place is one more than the number of athletes ahead.
-- Two athletes have the same place exactly when they're equal under every rule, and no jump-off has
-  parted them. Equals take part in a jump-off exactly when they tie for first in a final, and first
-  place isn't shared. They stay marked for it while they're in and someone else is too.
-- A jump-off changes nobody else's place, and everyone who takes part stays ahead of everyone else.
-- Of two who take part, whoever goes out later places better. In the round that an explanation picks
-  to quote, the better place has the better mark, and a shared place has the same mark. Best includes
-  the heights cleared in the jump-off, and is never lower for the better placed of the two.
-- The cutoffs work as above, and never leave out an athlete while taking one who did no better.
-- A reserve has a place, is never a qualifier, and is behind every qualifier. Their number is one
-  more than the number ahead of them who didn't qualify, and they're a reserve exactly when that's N
-  or less. So equals get the same number, nobody is passed over for an athlete who placed worse, and
-  there are at least N reserves unless everyone with a place is a qualifier or a reserve.
-- Asking for reserves changes nobody's place, and nobody's Q or q.
-- Every changed place is found once, and no other is. Its rivals are exactly the athletes whom the
-  old and new places put on different sides of it, each once and with the right sides. There's at
-  least one, they all cleared the same height as the athlete on the ordinary card, and they add up
-  to the whole move.
-- Whenever two athletes change order, a cause is blamed. The old module is blamed exactly when its
-  order isn't the one that the default tie rules give: for late failures if they changed how the two
-  old numbers compare, and otherwise for the sheet's order. The supplied rules are blamed exactly
-  when they order the two differently from the default ones, before any jump-off. The jump-off is the
-  cause exactly when it parted two whom the rules left level.
-- The number of late failures, the number on the whole card, and the heights that an explanation
-  picks to quote are the card's own. No height at or below the best is picked.
-- Each recount that's added to the totals raises them by just what it holds. A move across the cutoff
-  counts in either direction.
 - Every card that the generator makes is legal, before it's written as CSV.
 
-The proofs start after Python has read the sheet, and stop before anything is put into words. They
-don't rule out a crash. They take as given which marks are jumps, which count each tie rule names,
-which total each cause goes under, and the library's view of which characters are controls.
+**Proved, of the places:**
+- Nothing above the best height on a card affects anyone's place or qualification.
+- The card with the higher clearance gets the better place. At the same height, the first tie rule
+  that tells two athletes apart decides. A place is one more than the number of athletes ahead.
+- Two athletes have the same place exactly when they're equal under every rule, and no jump-off has
+  parted them.
+- Equals take part in a jump-off exactly when they tie for first in a final, and first place isn't
+  shared. They stay marked for it while they're in and someone else is too.
+- A jump-off changes nobody else's place, and everyone who takes part stays ahead of everyone else.
+- Of two who take part, whoever goes out later places better. In the round where the first of them
+  went out, the better placed has the better mark, and two who share a place have the same mark.
+- The better placed of those two never has a lower Best. That Best includes the heights cleared in
+  the jump-off is only tested.
+
+**Proved, of the cutoffs:**
+- Q goes to just those who cleared the standard, and q to just the others placed in the top N.
+  Nobody is left out while an athlete who did no better goes through.
+- A reserve has a place, is never a qualifier, and is behind every qualifier.
+- The reserves are the next N in line, ties included, and are numbered as places are. So equals get
+  the same number, and nobody is passed over for an athlete who placed worse. There are fewer than N
+  only if nobody with a place is left.
+- Asking for reserves changes nobody's place, and nobody's Q or q.
+
+**Proved, of the changes:**
+- Every changed place is found once, and no other is.
+- An athlete's rivals are just those whose order with them changed, each once, and rightly given as
+  ahead, level or behind, before and after. There's always a rival, their cards all have the athlete's
+  best height, and they account for the whole move.
+- Each change of order is given a cause, or several:
+  - the old module, exactly when its order differs from that of the default tie rules. The cause is
+    then late failures if they changed how the two old numbers compare, and otherwise the sheet's order;
+  - the supplied tie rules, exactly when their order differs from that of the default ones;
+  - the jump-off, exactly when it parted two whom the tie rules left level.
+
+  The totals count these causes, apart from the jump-off. Which reasons an explanation gives after
+  "Old:" and "New:", and so whether it quotes the jump-off, is only tested.
+- An athlete's late failures, and all their failures, are counted rightly from their own card. The
+  heights picked for quoting are just those with a late failure.
+- Adding a competition raises each total by just what that competition holds. A move across the
+  cutoff counts in either direction.
+
+The proofs take as given which marks are jumps, which count each tie rule names, which total each
+cause goes under, and the library's view of which characters are controls.
 
 **Checked on every run:** the old module's places are the ones that the cards give by the old rules,
 which the proofs about changed places rely on, and `compare` can read back each sheet that it
 generates. The program stops if either is false.
 
-**Only tested:** the Python module, and so the reading of sheets, with a jump-off's headings and
-cells, and the old numbers; the line that a rejection gives; the options, and that none is repeated;
-which competitions `compare` adds up; that generated cards are finished; and all that's printed,
-including which number goes where in an explanation, the reserves' marks, and that reserves leave the
-explanations and the totals alone. The whole output of `recount` and `compare` is compared with a
-plain model, src/plain.tests, which works from the sheet's letters alone. So are drawn jump-offs,
-legal or not, and every way to mark two rounds for three athletes. Causes are also compared with the
-old module's own numbers for the same cards with the late failures erased. Names are tested on drawn
-sheets of known athletes, retyped with other case, accents, spaces and invisible characters.
+**Only tested:**
+- The Python code. It reads the sheet, with its first row and a jump-off's headings and cells, and
+  works out the old numbers.
+- Reading the options, and refusing one that's repeated.
+- Which competitions `compare` adds up, and that generated cards are finished.
+- All that's printed. That includes the line that a rejection gives, the reserves' marks, which number
+  goes where in an explanation, and that reserves leave the explanations and the totals alone.
+
+The tests compare the whole output of `recount` and `compare` with a plain model, src/plain.tests,
+which works from the sheet's letters alone. They do so for random jump-offs too, legal or not, and for
+every way to mark two rounds for three athletes. Causes are also compared with the old module's own
+numbers for the same cards with the late failures erased. Names are tested on random sheets of known
+athletes, retyped with other case, accents, spaces and invisible characters.
 
 Time, memory and output grow with the square of the field. 10,000 generated athletes take about four
 seconds and 330 MB. The worst case is one large tie: 5,000 equals take five seconds and 1.2 GB, and
