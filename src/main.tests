@@ -77,6 +77,57 @@ test "a space differs from no space, and names are printed as they were typed" w
   })
 }
 
+fn expect_rejected(options: Str, input: Str, complaint: Str) {
+  with_tool(() => {
+    expect run_command("recount - {options}", input: input)
+      == CommandResult { exit_code: 1, stderr: "highjump: {complaint}\n" }
+  })
+}
+
+test "a quoted first height is rejected, even after stray characters" with scenarios {
+  stray = each("\u{feff}\u{feff}", "\u{200b}", " ", "")
+  expect_rejected(
+    "--standard 2.29",
+    "{stray}\"2.20\",\"2.25\",\"2.29\"\nAda,o,o\nBea,o,xxx\n",
+    "line 1: the first column is for names, so 2.20 needs a heading before it, as in Athlete,2.20",
+  )
+}
+
+test "a quoted name is still a repeat after a byte order mark" with scenarios {
+  input = "Athlete,2.20,2.25\n\"Ada\",o,o\nBea,o,xo\n\u{feff}\"Ada\",o,o\n"
+  expect_rejected("--top 2", input, "line 4: Ada already has a card on line 2")
+}
+
+test "a quoted name is still empty after a space" with scenarios {
+  expect_rejected("", "Athlete,2.20,2.25\nAda,o,o\n \"\",o,xo\n", "line 3: the card has no name")
+}
+
+test "athletes who are joined on are ranked, and printed without their quotes" with scenarios {
+  input = """
+    Group 2,2.20,2.25,2.29
+    Ada O’Neil,o,o,o
+    \u{feff}"Smith, O",o,xo,xxx
+     \u{200b}"Cy",o,xxx
+
+    Ada ONeil,xo,xxx
+    Dee,
+
+    """
+  rest = """
+    q: placed in the top 2, ties included.
+
+    Place  Athlete     Best  2.20  2.25  2.29  Old place  Old number
+        1  Ada O’Neil  2.29  o     o     o     1          22989999    q
+        2  Smith, O    2.25  o     xo    xxx   2          22579995    q
+        3  Cy          2.20  o     xxx         3          22089996
+        4  Ada ONeil   2.20  xo    xxx         4          22079995
+           Dee         NM
+
+    No place changed.
+    """
+  expect_round("--top 2", input, rest)
+}
+
 test "a missing file or an unknown rule exits with 2" with scenarios {
   with_tool(() => {
     expect run_command("recount x")
