@@ -206,6 +206,84 @@ test "invisible characters don't make a height into the names' heading" {
   expect read("{unseen},2.25\nAda,o").entries.size == 1
 }
 
+type Reading = accepted(Sheet) | rejected(BadSheet)
+
+fn reading_of(text: Str) -> Reading {
+  given = read(text) catch e { return :rejected(e) }
+  :accepted(given)
+}
+
+fn draw_strays(edit rng: Rng) -> Text {
+  // A name can't have these inside it, but they're just as hard to see.
+  controls = chars_in([(0x9, 0x9), (0xc, 0xc), (0x61c, 0x61c), (0x200e, 0x200f), (0x202a, 0x202e)])
+  var strays = ""
+  while rng.chance(0.6) {
+    strays.push_char(draw_char([spaces, invisibles, controls][rng.below(3)], edit rng))
+  }
+
+  strays
+}
+
+test "spaces and invisible characters before a row's opening quote never change the answer" (
+  seed: Int,
+) {
+  good_headings = [`A,2.00,2.05`, `"A","2.00","2.05"`, `"",2,2.05`, "\"A,\r\n B\",2,2.05,JO 2.05"]
+  bad_headings = [`"2.00","2.05"`, `"A"`, `"A"2.00`]
+  good_rows = [
+    `"Ada",o`,
+    `Ada,xo`,
+    `"Lee, Bea",o,xxx`,
+    `"Cai ""C"" Wu",`,
+    `Dee 6'2",x`,
+    `"Eve","o","r"`,
+    `""`,
+    `" ",,`,
+    "",
+  ]
+  bad_rows = [`"",o`, `"Fay",xxx,o`, `"Gus"`, `"Hal" ,o`, `"Ida,o`, "\"Jo\nKim\",o"]
+  var rng = random.new(seed)
+  for _ in 0..10 {
+    headings: [Str] = if rng.chance(0.8) { good_headings } else { bad_headings }
+    var rows: List<Str> = [headings[rng.below(headings.size)]]
+    if rng.chance(0.2) { rows.insert(0, `""`) }
+    for _ in 0..rng.between(1, 4) {
+      choices: [Str] = if rng.chance(0.9) { good_rows } else { bad_rows }
+      rows.push(choices[rng.below(choices.size)])
+    }
+
+    // After a quote that's left open, no more rows begin.
+    var clean = "", strayed = "", is_open = false
+    for row in rows {
+      ending = ["\n", "\r\n", "\r"][rng.below(3)]
+      if row.starts_with("\"") and not is_open { strayed.add(draw_strays(edit rng)) }
+      clean.add("{row}{ending}")
+      strayed.add("{row}{ending}")
+      if row == `"Ida,o` { is_open = true }
+    }
+
+    expect reading_of(strayed) == reading_of(clean)
+  }
+}
+
+test "every space and invisible character is left out before an opening quote" {
+  strays = Text.from_chars((spaces + invisibles).flat_map(group => group))
+  expect read("{strays}\"A, B\",2.00\n\t{strays}\"Ada\",o") == read("A,2.00\nAda,o")
+}
+
+test "nothing is left out before a quote that doesn't open a row, or before an unquoted name" {
+  name = each("\u{200b}Ada \"Ace\" Lee", "\u{feff}Ada")
+  expect read("A,2.00\n{name},o").entries[0].card.name == name
+  expect read("A,2.00\n\"Ada\n\u{200b}\",o") fails BadSheet {
+    line: 2,
+    message: "the name has a control character",
+  }
+
+  expect read("A,2.00\nAda, \"o\"") fails BadSheet {
+    line: 2,
+    message: "'\"o\"' isn't made of the marks o, x, - and r",
+  }
+}
+
 test "the Turkish dotted and dotless i aren't matched with i and I" {
   expect read("A,2.00\nIŞIK,o\nIşık,o\nİPEK,o\nipek,o").entries.size == 4
 }
