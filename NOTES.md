@@ -28,6 +28,7 @@
 11. A jump-off that breaks its rules is rejected, and no legal one is.
 12. Naming reserves changes nobody's place, and nobody's Q or q.
 13. A reserve always has a place, and is never also a qualifier.
+14. Spaces or invisible characters before a row's opening quote never change the answer.
 
 ## Other rules that a user would notice
 - Tie rules are named on the command line, in order. The default is the usual countback: fewest
@@ -56,6 +57,8 @@
 - A sheet needs a height and a card. Two real namesakes have to be told apart by hand.
 - A name can't have a control character. That includes a tab inside it and a mark that changes the
   direction of text, though one is a kind of space and the other is invisible.
+- Before a row's opening quote, a form feed or a mark that changes the direction of text is ignored
+  like any other space or invisible character. Nothing is ignored before a later cell's quote.
 - A row that holds only invisible characters isn't blank, so it's rejected as a card with no name.
 - Going from 5 to =5 counts as a changed place. An athlete who passes one rival and is passed by
   another, and so ends alone in the same place, isn't listed.

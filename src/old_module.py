@@ -1,6 +1,9 @@
 """The Python side of old_module.stet. The old module runs as it is, faults included."""
 
+import csv
+import io
 import re
+from contextlib import suppress
 from decimal import Decimal
 
 import highjump
@@ -21,6 +24,7 @@ ATTEMPTS = {
 
 
 def results(sheet, invisibles):
+    sheet = _drop_strays(sheet, invisibles)
     try:
         rows = highjump._read_rows(sheet)
         if not rows:
@@ -39,6 +43,23 @@ def results(sheet, invisibles):
         for card, place in zip(cards, highjump.places(cards))
     ]
     return OldSheet(line, found, rounds)
+
+
+def _drop_strays(sheet, invisibles):
+    """Drops the spaces and invisible characters before each row's opening quote.
+
+    The old module would take that quote for part of the cell. A line that carries on a quoted cell
+    isn't a new row, so the CSV reader says where each row begins.
+    """
+    strays = re.compile(rf'[\s{"".join(set(invisibles))}]+(?=")')
+    lines = list(io.StringIO(sheet, newline=""))
+    reader = csv.reader(lines)
+    with suppress(csv.Error):  # The old module meets the same fault, and reports it.
+        while (at := reader.line_num) < len(lines):
+            if found := strays.match(lines[at]):
+                lines[at] = lines[at][found.end() :]
+            next(reader)
+    return "".join(lines)
 
 
 def _check_name_heading(line, cell, invisibles):
