@@ -128,6 +128,15 @@ test "athletes who are joined on are ranked, and printed without their quotes" w
   expect_round("--top 2", input, rest)
 }
 
+test "a card's row with no comma is rejected" with scenarios {
+  row = each("Ada;o;o;o", "Group B", "Dee", `"Smith, O"`)
+  expect_rejected(
+    "--top 2",
+    "Athlete,2.20,2.25,2.29\n{row}\nBea,o,o,xxx\nCy,o,xxx\n",
+    "line 2: the card needs a comma after the name, even if it has no marks",
+  )
+}
+
 test "a missing file or an unknown rule exits with 2" with scenarios {
   with_tool(() => {
     expect run_command("recount x")
