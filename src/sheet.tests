@@ -284,6 +284,37 @@ test "nothing is left out before a quote that doesn't open a row, or before an u
   }
 }
 
+test "every card keeps its marks, or the first row with no comma outside quotes is rejected" (
+  seed: Int,
+) {
+  var rng = random.new(seed)
+  for _ in 0..10 {
+    ending = ["\n", "\r\n", "\r"][rng.below(3)]
+    (heading, heading_lines) =
+      [("A,2,2.05", 1), ("A,2,2.05,JO 2.10", 1), ("\"A,{ending}B\",2,2.05", 2)][rng.below(3)]
+    var rows: List<Text> = [heading], cards = List<Text>(), fault: Int? = none
+    while fault is none and (cards.is_empty() or rng.chance(0.7)) {
+      while rng.chance(0.2) { rows.push(["", " \t", ",,", `""`, ` " "`][rng.below(5)]) }
+      name = ["Ada #", "Bea \"B\" #", "\"Lee, #\"", " \"Wu \"\",\"\" #\""][rng.below(4)]
+      cells = ["", "o", "xo,xxx", "-,o"][rng.below(4)]
+      gap = if rng.chance(0.8) { "," } else { [";", "\t", " ", "", "\u{ff0c}"][rng.below(5)] }
+      rows.push("{name.replace("#", "{rows.size}")}{gap}{cells.replace(",", gap)}")
+      cards.push(cells)
+      if gap != "," { fault = heading_lines + rows.size - 1 }
+    }
+
+    // A later mistake doesn't hide it.
+    if fault is not none and rng.chance(0.5) { rows.push("Zoe,y") }
+    given = read(rows.join(ending)) catch e {
+      expect fault == e.line and e.message.contains("comma")
+      continue
+    }
+
+    expect fault is none
+    expect given.entries.map(entry => entry.card.marks) == cards.map(cells => marks_of(cells))
+  }
+}
+
 test "the Turkish dotted and dotless i aren't matched with i and I" {
   expect read("A,2.00\nIŞIK,o\nIşık,o\nİPEK,o\nipek,o").entries.size == 4
 }
