@@ -29,6 +29,7 @@
 12. Naming reserves changes nobody's place, and nobody's Q or q.
 13. A reserve always has a place, and is never also a qualifier.
 14. Spaces or invisible characters before a row's opening quote never change the answer.
+15. No sheet is ranked with a card's row that has no comma outside quotes.
 
 ## Other rules that a user would notice
 - Tie rules are named on the command line, in order. The default is the usual countback: fewest
@@ -59,7 +60,8 @@
   direction of text, though one is a kind of space and the other is invisible.
 - Before a row's opening quote, a form feed or a mark that changes the direction of text is ignored
   like any other space or invisible character. Nothing is ignored before a later cell's quote.
-- A row that holds only invisible characters isn't blank, so it's rejected as a card with no name.
+- A row that holds only invisible characters isn't blank, so it's rejected as a card with no
+  comma. If it has commas too, it's rejected as a card with no name.
 - Going from 5 to =5 counts as a changed place. An athlete who passes one rival and is passed by
   another, and so ends alone in the same place, isn't listed.
 - In the totals, a place that changed for two causes is counted under both. So a tie that the old

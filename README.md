@@ -47,8 +47,9 @@ The marks are `o` cleared, `x` failed, `-` passed and `r` retired. A blank cell 
     Dario Conti,xo,xo,o,o,r
     Emil Novak,o,xo,o,x-,xx
 
-Spaces, tabs and invisible characters before a row's opening quote are ignored, such as the byte order
-mark that's left when two files are joined.
+A card's row is rejected if it has no comma outside quotes, so an athlete with no marks is written
+`Dee,`. Spaces, tabs and invisible characters before a row's opening quote are ignored, such as the
+byte order mark that's left when two files are joined.
 
 A sheet is rejected if a name is on it twice. Names are printed as they were typed, but compared
 without regard to case, to how an accent was typed, or to invisible characters (those that Unicode

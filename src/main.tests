@@ -263,7 +263,7 @@ test "the supplied rules decide the places" with scenarios {
 
 test "a sheet on which nobody clears a height has no places" with scenarios {
   with_tool(() => {
-    write_file("wet.csv", "A,2.00\nAda,xxx\nBea\n")
+    write_file("wet.csv", "A,2.00\nAda,xxx\nBea,\n")
     expect lines_of("recount wet.csv")[3..] == ["Ada NM xxx", "Bea NM", "", "No place changed."]
   })
 }

@@ -24,18 +24,13 @@ ATTEMPTS = {
 
 
 def results(sheet, invisibles):
-    sheet = _drop_strays(sheet, invisibles)
     try:
-        rows = highjump._read_rows(sheet)
+        rows, commaless = _read_rows(sheet, invisibles)
         if not rows:
             raise highjump.SheetError(1, "the sheet is empty")
         (line, headings), *rows = rows
         _check_name_heading(line, headings[0], invisibles)
-        width = next((at for at, cell in enumerate(headings) if at and _is_round(cell)), None)
-        if width is None:
-            cards, rounds = highjump.read_cards(sheet), []
-        else:
-            cards, rounds = _read_with_jump_off(line, headings, rows, width)
+        cards, rounds = _read_cards(line, headings, rows, commaless)
     except highjump.SheetError as error:
         raise BadSheet(error.line, error.message) from error
     found = [
@@ -45,21 +40,28 @@ def results(sheet, invisibles):
     return OldSheet(line, found, rounds)
 
 
-def _drop_strays(sheet, invisibles):
-    """Drops the spaces and invisible characters before each row's opening quote.
+def _read_rows(sheet, invisibles):
+    """Returns the old module's rows, and the lines that begin a row with no comma outside quotes.
 
-    The old module would take that quote for part of the cell. A line that carries on a quoted cell
-    isn't a new row, so the CSV reader says where each row begins.
+    The old module can't tell `Dee` from `Dee,`, and after a space or an invisible character it takes
+    a row's opening quote for part of the cell. So a first pass notes the commas, and drops those
+    strays. A line that carries on a quoted cell isn't a new row, and is left alone.
     """
     strays = re.compile(rf'[\s{"".join(set(invisibles))}]+(?=")')
     lines = list(io.StringIO(sheet, newline=""))
-    reader = csv.reader(lines)
+    reader, commaless = csv.reader(lines), set()
     with suppress(csv.Error):  # The old module meets the same fault, and reports it.
         while (at := reader.line_num) < len(lines):
             if found := strays.match(lines[at]):
                 lines[at] = lines[at][found.end() :]
-            next(reader)
-    return "".join(lines)
+            if len(next(reader)) == 1:
+                commaless.add(at + 1)
+    try:
+        return highjump._read_rows("".join(lines)), commaless
+    except highjump.SheetError as error:
+        if error.line in commaless:  # A row such as "Ada";o;o isn't CSV at all.
+            error.message += ", and the row has no comma outside quotes"
+        raise
 
 
 def _check_name_heading(line, cell, invisibles):
@@ -84,17 +86,22 @@ def _is_round(heading):
     return heading[:2].lower() == "jo" and not heading[2:3].isalpha()
 
 
-def _read_with_jump_off(line, headings, rows, width):
-    """The old module reads the first `width` columns, and the rest are the jump-off's rounds."""
+def _read_cards(line, headings, rows, commaless):
+    """The old module reads the columns before the first JO heading, and the rest are the rounds."""
+    width = next((at for at, cell in enumerate(headings) if at and _is_round(cell)), len(headings))
     rounds = [Round(_read_bar(line, heading), {}) for heading in headings[width:]]
-    if width == 1:
+    if rounds and width == 1:
         raise highjump.SheetError(line, "the first row needs the heights before the jump-off")
     heights = highjump._read_heights(line, headings[:width])
     if not rows:
         raise highjump.SheetError(line, "there are no cards below the heights")
     cards = []
     for card_line, cells in rows:
-        card = highjump._read_card(card_line, cells[:width], heights)
+        if card_line in commaless:
+            raise highjump.SheetError(
+                card_line, "the card needs a comma after the name, even if it has no marks"
+            )
+        card = highjump._read_card(card_line, cells[:width] if rounds else cells, heights)
         _add_attempts(card, cells[width:], rounds)
         cards.append(card)
     return cards, rounds

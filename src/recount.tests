@@ -69,7 +69,7 @@ test "if nobody qualified, the reserves start at first place" {
 }
 
 test "old results stay with their athletes, wherever those with no clearance are on the sheet" {
-  cards = "Ada,xxx\nBea,xo,x-,xo,xxx\nCai\nDee,o,o,o,xr\nEve,-,xr\n"
+  cards = "Ada,xxx\nBea,xo,x-,xo,xxx\nCai,\nDee,o,o,o,xr\nEve,-,xr\n"
   recounted = Recount(sheet.read("Athlete,2.00,2.05,2.10,2.15\n{cards}"), Format {})
   expect recounted.no_marks.map(card => card.name) == ["Ada", "Cai", "Eve"]
   expect recounted.standings.map(each => each.card.name) == ["Bea", "Dee"]

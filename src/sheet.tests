@@ -54,6 +54,15 @@ test "the old module's complaints are passed on" {
   }
 }
 
+test "a sheet with no jump-off needs a height, a card, and a height above every mark" {
+  (text, line, message) = each(
+    ("A\nAda", 1, "the first row needs the heights, as in Athlete,2.20,2.25"),
+    ("A,2.00", 1, "there are no cards below the heights"),
+    ("A,2.00\nAda,o,o", 2, "the card has marks past the last height"),
+  )
+  expect reading_of(text) == :rejected(BadSheet { line, message })
+}
+
 test "a card that the old module accepts is rejected if it continues after three failures" {
   expect read("A,2.00,2.05,2.10\nAda,o\nBea,xx-,x,o") fails BadSheet {
     line: 3,
@@ -313,6 +322,22 @@ test "every card keeps its marks, or the first row with no comma outside quotes 
     expect fault is none
     expect given.entries.map(entry => entry.card.marks) == cards.map(cells => marks_of(cells))
   }
+}
+
+test "a row with no comma is reported as that, even if it isn't CSV or shows nothing" {
+  expect read("A,2.00\n\"Ada\";o") fails BadSheet {
+    line: 2,
+    message: "this isn't CSV: ',' expected after '\"', and the row has no comma outside quotes",
+  }
+
+  expect read("A,2.00\nAda,o\n\u{200b}") fails BadSheet {
+    line: 3,
+    message: "the card needs a comma after the name, even if it has no marks",
+  }
+}
+
+test "a cell that's too long for Python's CSV reader is rejected on its own line" {
+  expect read("A,2.00\n \"Ada\",o\n{"B".repeat(200_000)},o\nCai,o") fails BadSheet { line: 3, .. }
 }
 
 test "the Turkish dotted and dotless i aren't matched with i and I" {
