@@ -137,6 +137,14 @@ test "a card's row with no comma is rejected" with scenarios {
   )
 }
 
+test "a names' heading that has swallowed the first height is rejected" with scenarios {
+  expect_rejected(
+    "--standard 2.29",
+    "Athlete 2.20,2.25,2.29\nAda,o,o\nBea,o,xxx\n",
+    "line 1: the names' heading can't end like a height, so 2.20 may need a comma before it",
+  )
+}
+
 test "a missing file or an unknown rule exits with 2" with scenarios {
   with_tool(() => {
     expect run_command("recount x")
