@@ -340,6 +340,45 @@ test "a cell that's too long for Python's CSV reader is rejected on its own line
   expect read("A,2.00\n \"Ada\",o\n{"B".repeat(200_000)},o\nCai,o") fails BadSheet { line: 3, .. }
 }
 
+test "no mark moves up a height when the comma after the names' heading is missing" (
+  drawn: List<Height>,
+  seed: Int,
+) {
+  var rng = random.new(seed), heights = ([Height.units(200)] + drawn).sorted()
+  heights.dedup()
+  heading = ["Athlete", "Group 2", "Final 9.1.", "A, B"][rng.below(4)]
+  gap = ["", " ", ";", "\t", "\r\n"][rng.below(5)]
+  var first = ""
+  for char in "{heights[0]}".chars {
+    while rng.chance(0.2) { first.push_char(draw_char(invisibles, edit rng)) }
+    first.push_char(char)
+  }
+
+  cell = "{heading}{gap}{first}{draw_strays(edit rng)}"
+  quote = if cell.has(',') or cell.has('\n') or rng.chance(0.3) { "\"" } else { "" }
+  rest = heights[1..].map(height => ",{height}").join("")
+  expect reading_of("\n{quote}{cell}{quote}{rest}\nAda,o") is :rejected(fault)
+    and fault.line == 2
+    and fault.message.contains("heading")
+}
+
+test "of all short headings, just a height or what ends in one with a point is rejected" {
+  var headings: List<Text> = [""]
+  for _ in 0..5 {
+    headings = [""] + headings.flat_map(start => ["A", "2", ".", " "][..].map(last => start + last))
+  }
+
+  for heading in headings {
+    shown = heading.trim()
+    reading = reading_of("{heading},2.50\nAda,o")
+    if shown == "2" or shown.ends_with("2.2") or shown.ends_with("2.22") {
+      expect reading is :rejected(fault) and fault.message.contains("heading")
+    } else {
+      expect reading == reading_of("Athlete,2.50\nAda,o")
+    }
+  }
+}
+
 test "the Turkish dotted and dotless i aren't matched with i and I" {
   expect read("A,2.00\nIŞIK,o\nIşık,o\nİPEK,o\nipek,o").entries.size == 4
 }
