@@ -44,8 +44,9 @@
   height, so `JO2.37` is rejected. The names' heading is never one.
 - A wrong bar is reported on the line of the headings, and a wrong or missing mark on the athlete's.
 - A lone athlete's `o`, in the round where all the others decline, counts toward their Best.
-- A first row whose first cell is a height is rejected, even if that cell also holds invisible
-  characters.
+- A names' heading that's a lone digit from 1 to 9 is rejected, since that's how a spreadsheet saves
+  a height such as 2.00. One that ends like a height is rejected even if it's a date, as in
+  `Final 9.1.27`.
 - Outside a jump-off, any mark after the third failure or a retirement, even a pass, rejects the
   sheet. So unused cells have to be blank, and not filled with dashes.
 - The old module leaves equal numbers in the order of the sheet.

@@ -39,8 +39,9 @@ value, so all the tie rules go in one `--ties`.
 
 ## The sheet
 A sheet is CSV in UTF-8, with rising heights in metres across the top, and a row for each athlete.
-The first column holds the names, and its heading may be anything but a height, with or without
-invisible characters.
+The first column holds the names. Its heading can't be a height, or end in a digit, a point and one or
+two digits, leaving aside invisible characters and spaces at its end. So `Athlete 2.20` is rejected,
+and `Group 2` is allowed.
 The marks are `o` cleared, `x` failed, `-` passed and `r` retired. A blank cell is a skipped height.
 
     Athlete,2.20,2.25,2.29,2.32,2.35
@@ -59,8 +60,14 @@ end don't count. A name with nothing left is rejected. Li Na and Lina are two at
 Case follows Unicode's default rules, which don't pair the Turkish İ with i, or ı with I. So `IŞIK`
 and `Işık` count as two athletes, as do `İPEK` and `ipek`.
 
-Two mistakes can't be caught. A file that's cut short can't be told from an athlete who stopped, so
-a last `xxo` that's cut to `xx` loses its clearance. And a misspelled name counts as another athlete.
+These mistakes can't be caught:
+- A file that's cut short can't be told from an athlete who stopped, so a last `xxo` that's cut to
+  `xx` loses its clearance.
+- A misspelled name counts as another athlete.
+- Any other missing or extra comma, as in `Bea o,o,xxx` or `Smith, O,o,o`, puts marks at the wrong
+  heights.
+- A jump-off's first bar that's mistyped as another legal height is taken as typed, and can become
+  an athlete's Best.
 
 ## Ties and cutoffs
 | Option | What it does |

@@ -72,6 +72,10 @@ def _check_name_heading(line, cell, invisibles):
             line,
             f"the first column is for names, so {first} needs a heading before it, as in Athlete,{first}",
         )
+    if ending := re.search(r"[0-9]\.[0-9]{1,2}\Z", first):
+        raise highjump.SheetError(
+            line, f"the names' heading can't end like a height, so {ending[0]} may need a comma before it"
+        )
 
 
 def _height(cell):

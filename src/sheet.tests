@@ -486,7 +486,12 @@ test "a sheet with a jump-off still needs a height and a card" {
 }
 
 test "the names' heading, or a word that starts with jo, isn't a round" {
-  expect read("JO 2.29,2.25\nAda,o") == read("A,2.25\nAda,o")
+  expect read("{each("JO", "JO 2")},2.25\nAda,o") == read("A,2.25\nAda,o")
+  expect read("JO 2.29,2.25\nAda,o") fails BadSheet {
+    line: 1,
+    message: "the names' heading can't end like a height, so 2.29 may need a comma before it",
+  }
+
   expect read("A,2.25,Job\nAda,o") fails BadSheet {
     line: 1,
     message: "'Job' isn't a height in metres, such as 2.25",
