@@ -145,6 +145,11 @@ test "a names' heading that has swallowed the first height is rejected" with sce
   )
 }
 
+test "a card entered again with another apostrophe is rejected" with scenarios {
+  input = "Athlete,2.20,2.25\nAda O'Neil,o,o\nBea,o,xo\nAda O’Neil,o,o\n"
+  expect_rejected("--top 2", input, "line 4: Ada O’Neil already has a card on line 2")
+}
+
 test "a missing file or an unknown rule exits with 2" with scenarios {
   with_tool(() => {
     expect run_command("recount x")
