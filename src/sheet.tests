@@ -125,6 +125,8 @@ const invisibles = chars_in([
   (0xe0000, 0xe0fff),
 ])
 
+const apostrophes = chars_in([(0x27, 0x27), (0x2018, 0x2019), (0x2bc, 0x2bc)])
+
 // Returns a list for each range, so that a draw can favor the short ranges.
 fn chars_in(ranges: [(u32, u32)]) -> List<List<Char>> {
   var groups = List<List<Char>>()
@@ -151,7 +153,11 @@ fn retype(name: Str, edit rng: Rng) -> Text {
   for char in "{" ".repeat(rng.below(2))}{accented}{" ".repeat(rng.below(2))}".chars {
     for _ in 0..if char == ' ' { rng.between(1, 3) } else { 1 } {
       while rng.chance(0.2) { typed.push_char(draw_char(invisibles, edit rng)) }
-      typed.push_char(if char == ' ' { draw_char(spaces, edit rng) } else { char })
+      typed.push_char(match char {
+        ' ' => draw_char(spaces, edit rng)
+        '\'' => draw_char(apostrophes, edit rng)
+        else => char
+      })
     }
   }
 
@@ -162,7 +168,8 @@ fn retype(name: Str, edit rng: Rng) -> Text {
 // No two of these are the same athlete, and the first is nobody.
 const athletes: List<Text> = [
   "", "Li Na", "Lina", "Lin A", "Li-Na", "Na Li", "Li Na 2", "Li Na ²", "Béa Cole", "Bea Cole",
-  "Lê Thị Huệ", "Lê Thị Huê", "Jo Strauß", "Νίκος", "우 상혁", "우상혁",
+  "Lê Thị Huệ", "Lê Thị Huê", "Jo Strauß", "Νίκος", "우 상혁", "우상혁", "Ada O'Neil", "Ada ONeil",
+  "Ada O Neil", "N'Golo D'Ávila",
 ]
 
 test "a sheet is rejected just when an athlete is on it twice or has no name, however it's typed" (
@@ -202,6 +209,18 @@ test "every invisible character is ignored, and every kind of space is a space" 
     line: 2,
     message: "the card has no name",
   }
+}
+
+test "any two of the four apostrophes are the same, and their lookalikes are not" {
+  all = apostrophes.flat_map(group => group)
+  (first, second) = (all[each(0..all.size)], all[each(0..all.size)])
+  expect read("A,2.00\nO{first}Neil,o\nO{second}Neil,o") fails BadSheet { line: 3, .. }
+
+  // The letter ŉ has an apostrophe in it, which only shows once its case is ignored.
+  expect read("A,2.00\nAda \u{149},o\nADA {first}N,o") fails BadSheet { line: 3, .. }
+
+  others = "`\"\u{b4}\u{2bb}\u{2032}".chars.map(other => "O{other}Neil,o\n").join("")
+  expect read("A,2.00\nO{first}Neil,o\n{others}").entries.size == 6
 }
 
 test "invisible characters don't make a height into the names' heading" {
