@@ -20,8 +20,8 @@
 6. Every changed place is explained from the cards, and the explanation accounts for the whole move.
    Nothing that a jump-off decided is blamed on the tie rules.
 7. Every generated competition is valid.
-8. No sheet is ranked with two names that differ only in case, in how an accent was typed, in the
-   kind or number of spaces between words, or in invisible characters.
+8. No sheet is ranked with two names that differ only in case, in how an accent or an apostrophe was
+   typed, in the kind or number of spaces between words, or in invisible characters.
 9. No option that was given is silently replaced by another.
 10. A jump-off only orders those who tied for first. Nobody else's place changes, and none of them
     falls behind anyone else.

@@ -57,6 +57,9 @@ without regard to case, to how an accent was typed, or to invisible characters (
 calls default ignorable). Any run of spaces of any kind then counts as one space, and those at either
 end don't count. A name with nothing left is rejected. Li Na and Lina are two athletes.
 
+The apostrophes U+0027, U+2018, U+2019 and U+02BC count as the same character. So `Ada O'Neil` and
+`Ada O’Neil` are one athlete, but `Ada ONeil` is another.
+
 Case follows Unicode's default rules, which don't pair the Turkish İ with i, or ı with I. So `IŞIK`
 and `Işık` count as two athletes, as do `İPEK` and `ipek`.
 
@@ -198,7 +201,7 @@ The tests compare the whole output of `recount` and `compare` with a plain model
 which works from the sheet's letters alone. They do so for random jump-offs too, legal or not, and for
 every way to mark two rounds for three athletes. Causes are also compared with the old module's own
 numbers for the same cards with the late failures erased. Names are tested on random sheets of known
-athletes, retyped with other case, accents, spaces and invisible characters.
+athletes, retyped with other case, accents, apostrophes, spaces and invisible characters.
 
 Time, memory and output grow with the square of the field. 10,000 generated athletes take about four
 seconds and 330 MB. The worst case is one large tie: 5,000 equals take five seconds and 1.2 GB, and

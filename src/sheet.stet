@@ -24,7 +24,10 @@ pub fn decode(bytes: [u8]) -> Str {
 fn athlete_key(name: Str) -> Text {
   // Invisible characters go first, since one can split a run of spaces or an accented letter.
   visible = Text.from_chars(name.chars.filter(char => not unicode.is_default_ignorable(char)))
-  unicode.name_key(unicode.words(visible).join(" "))
+  key = unicode.name_key(unicode.words(visible).join(" "))
+
+  // Apostrophes go last, since ignoring case turns the letter ŉ into an apostrophe and an n.
+  key.replace("\u{2018}", "'").replace("\u{2019}", "'").replace("\u{2bc}", "'")
 }
 
 spec fn is_acceptable(found: [OldResult]) -> Bool {
