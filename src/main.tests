@@ -754,6 +754,29 @@ test "the order of the sheet never chooses between equal reserves" with scenario
   })
 }
 
+test "the heading owns up to a tie for the last reserve" with scenarios {
+  rest = """
+    q: placed in the top 1, ties included.
+    R: reserves, the next 1 in line, ties included.
+
+    Place  Athlete  Best  2.20  2.25  Old place  Old number
+        1  Ada      2.25  o     o     1          22589999    q
+       =2  Bea      2.20  o     xxx   2          22089996    R1
+       =2  Cy       2.20  o     xxx   3          22089996    R1
+
+    Bea, 2.20: from 2 to =2
+      Was ahead of, now level with: Cy
+        Old: 3 against 3 in failures on the whole card, so the order of the sheet decided.
+        New: equal in jumps at the best height (1) and failures up to the best height (0).
+
+    Cy, 2.20: from 3 to =2
+      Was behind, now level with: Bea
+        Old: 3 against 3 in failures on the whole card, so the order of the sheet decided.
+        New: equal in jumps at the best height (1) and failures up to the best height (0).
+    """
+  expect_round("--top 1 --reserves 1", "Athlete,2.20,2.25\nAda,o,o\nBea,o,xxx\nCy,o,xxx\n", rest)
+}
+
 test "the totals are the same with reserves as without" with scenarios {
   with_tool(() => {
     command = "compare --count 20 --top 6 --totals-only"
