@@ -162,6 +162,25 @@ test "the reserves match a plain model, and their marks are all that they change
     == explain.changes_text(changes.find(unmarked), unmarked)
 }
 
+// This reads the heading as an official would, since the model could share its mistakes.
+test "no more athletes are marked than the heading says, unless it says that ties are included" (
+  drawn: SmallField,
+  rules: FewRules,
+  top: Top,
+  reserves: Top,
+) {
+  format = Format { rules, cutoff: Cutoff { top, reserves } }
+  heading = report.heading(format)
+  results = report.results(Recount(sheet.read(sheet_of(drawn + drawn)), format))
+  for letter in ["q", "R"] {
+    line = heading.lines().first_where(each => each.starts_with("{letter}: "))
+      else panic("the heading explains each mark")
+    [stated] = line.replace(",", "").words().filter_map(word => word.to_int())
+      else panic("it gives one number")
+    expect results.count("  {letter}") <= stated or line.contains("ties included")
+  }
+}
+
 // Returns whether the sheet was accepted.
 fn expect_as_modeled(text: Str, format: Format, supplied: Supplied) -> Bool {
   model = Model(text, supplied) catch illegal {
