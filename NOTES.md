@@ -1,11 +1,7 @@
 # Notes
 
 ## Open questions
-- **What should happen to reserves who share a place?** The ticket takes "the first N", marked `R1`,
-  `R2` and so on. Among equals, that would let the order of the sheet decide who's a reserve and
-  who's called first, against rules 3 and 5. So equals share a number, as they do a place (`R1`, `R1`,
-  `R3`), and a tie for the last number is all marked, even if that makes more than N. The officials
-  have to choose between two with the same number.
+None.
 
 ## Rules that must always hold
 1. Failures above an athlete's best cleared height on the ordinary card never affect a tie-break, and

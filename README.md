@@ -85,9 +85,9 @@ Either of `--standard` and `--top` makes it a qualification round, which has no 
 with no clearance (NM) has no place, and is never a qualifier or a reserve.
 
 Reserves who share a place share a number, so two who are R1 leave no R2, and the officials have to
-choose between them. A tie for the last number is all marked, so there can be more than N. The
-command above with `--reserves 3` marks four: R1, R2, R3 and R3. A reserve hasn't qualified, so the
-explanations and the totals read as they do without the option.
+choose between them. A tie for the last number is all marked, so there can be more than N, and the
+heading says "ties included". The command above with `--reserves 3` marks four: R1, R2, R3 and R3. A
+reserve hasn't qualified, so the explanations and the totals read as they do without the option.
 
 ## A jump-off
 Any rounds come after the last height, in the order jumped, each in a column headed like `JO 1.91`.

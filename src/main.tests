@@ -647,7 +647,7 @@ test "the reserves follow the new places, and a reserve no longer qualifies" wit
     """
   rest = """
     q: placed in the top 2, ties included.
-    R: reserves, the next 2 in line.
+    R: reserves, the next 2 in line, ties included.
 
     Place  Athlete  Best  2.20  2.25  2.29  Old place  Old number
         1  Ada      2.29  o     o     o     1          22989999    q
@@ -676,7 +676,7 @@ test "the reserves start below the last Q, even past the number of places" with 
   rest = """
     Q: cleared 1.91 or higher.
     q: placed in the top 1, ties included.
-    R: reserves, the next 1 in line.
+    R: reserves, the next 1 in line, ties included.
 
     Place  Athlete  Best  1.84  1.88  1.91  Old place  Old number
         1  Bea      1.91  o     o     o     1          19189999    Q
@@ -694,7 +694,7 @@ test "an athlete with no clearance is never a reserve, even with room to spare" 
   rest = """
     Q: cleared 1.91 or higher.
     q: placed in the top 3, ties included.
-    R: reserves, the next 5 in line.
+    R: reserves, the next 5 in line, ties included.
 
     Place  Athlete  Best  1.84  1.88  1.91  Old place  Old number
         1  Bea      1.91  o     o     o     1          19189999    Q
@@ -711,7 +711,7 @@ test "an athlete with no clearance is never a reserve, even with room to spare" 
 test "if nobody qualified, the winner is the first reserve" with scenarios {
   rest = """
     Q: cleared 1.94 or higher.
-    R: reserves, the next 2 in line.
+    R: reserves, the next 2 in line, ties included.
 
     Place  Athlete  Best  1.84  1.88  1.91  Old place  Old number
         1  Bea      1.91  o     o     o     1          19189999    R1
@@ -728,7 +728,7 @@ test "if nobody qualified, the winner is the first reserve" with scenarios {
 test "the heading gives the number of reserves even if there are none" with scenarios {
   rest = """
     q: placed in the top 4, ties included.
-    R: reserves, the next 2 in line.
+    R: reserves, the next 2 in line, ties included.
 
     Place  Athlete  Best  1.84  1.88  1.91  Old place  Old number
         1  Bea      1.91  o     o     o     1          19189999    q
@@ -780,8 +780,8 @@ test "the heading owns up to a tie for the last reserve" with scenarios {
 test "the totals are the same with reserves as without" with scenarios {
   with_tool(() => {
     command = "compare --count 20 --top 6 --totals-only"
-    expect run_command("{command} --reserves 2").stdout
-      == run_command(command).stdout.replace("\n\n", "\nR: reserves, the next 2 in line.\n\n")
+    expect run_command("{command} --reserves 2").stdout == run_command(command).stdout
+      .replace("\n\n", "\nR: reserves, the next 2 in line, ties included.\n\n")
   })
 }
 

@@ -316,7 +316,10 @@ pub fn heading(supplied: Supplied) -> Text {
   var text = if rules.is_empty() { "Ties: not broken.\n" } else { "Ties: {rules}.\n" }
   if supplied.standard is some(height) { text.add("Q: cleared {height} or higher.\n") }
   if supplied.top is some(top) { text.add("q: placed in the top {top}, ties included.\n") }
-  if supplied.reserves is some(next) { text.add("R: reserves, the next {next} in line.\n") }
+  if supplied.reserves is some(next) {
+    text.add("R: reserves, the next {next} in line, ties included.\n")
+  }
+
   text
 }
 

@@ -10,7 +10,7 @@ pub fn heading(format: Format) -> Text {
   if format.cutoff.standard is some(height) { text.add("Q: cleared {height} or higher.\n") }
   if format.cutoff.top is some(top) { text.add("q: placed in the top {top}, ties included.\n") }
   if format.cutoff.reserves is some(wanted) {
-    text.add("R: reserves, the next {wanted} in line.\n")
+    text.add("R: reserves, the next {wanted} in line, ties included.\n")
   }
 
   text
