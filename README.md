@@ -67,8 +67,8 @@ These mistakes can't be caught:
 - A file that's cut short can't be told from an athlete who stopped, so a last `xxo` that's cut to
   `xx` loses its clearance.
 - A misspelled name counts as another athlete.
-- Any other missing or extra comma, as in `Bea o,o,xxx` or `Smith, O,o,o`, puts marks at the wrong
-  heights.
+- Any other missing or extra comma, as in `Bea o,o,xxx` or `Smith, O,o,o`, can put marks at the
+  wrong heights.
 - A jump-off's first bar that's mistyped as another legal height is taken as typed, and can become
   an athlete's Best.
 
@@ -191,7 +191,8 @@ generates. The program stops if either is false.
 
 **Only tested:**
 - The Python code. It reads the sheet, with its first row and a jump-off's headings and cells, and
-  works out the old numbers.
+  works out the old numbers. So ignoring what comes before a quote is only tested, and so is rejecting
+  a row with no comma or a names' heading that ends like a height.
 - Reading the options, and refusing one that's repeated.
 - Which competitions `compare` adds up, and that generated cards are finished.
 - All that's printed. That includes the line that a rejection gives, the reserves' marks, which number
@@ -201,7 +202,8 @@ The tests compare the whole output of `recount` and `compare` with a plain model
 which works from the sheet's letters alone. They do so for random jump-offs too, legal or not, and for
 every way to mark two rounds for three athletes. Causes are also compared with the old module's own
 numbers for the same cards with the late failures erased. Names are tested on random sheets of known
-athletes, retyped with other case, accents, apostrophes, spaces and invisible characters.
+athletes, retyped with other case, accents, apostrophes, spaces and invisible characters. Other random
+sheets have stray characters before their quotes, or commas left out.
 
 Time, memory and output grow with the square of the field. 10,000 generated athletes take about four
 seconds and 330 MB. The worst case is one large tie: 5,000 equals take five seconds and 1.2 GB, and
