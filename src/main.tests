@@ -152,8 +152,9 @@ test "a card entered again with another apostrophe is rejected" with scenarios {
 
 test "a missing file or an unknown rule exits with 2" with scenarios {
   with_tool(() => {
-    expect run_command("recount x")
-      == CommandResult { exit_code: 2, stderr: "highjump: \"x\": no such file or folder\n" }
+    name = each("x", "missing.csv")
+    expect run_command("recount {name}")
+      == CommandResult { exit_code: 2, stderr: "highjump: \"{name}\": no such file or folder\n" }
     unknown = run_command("recount final.csv --ties at-best,age")
     expect unknown.exit_code == 2 and unknown.stderr.contains("at-best, failures and jumps")
   })
@@ -801,5 +802,179 @@ test "--reserves needs a cutoff, and a whole number that's at least 1" with scen
 
       expect listed_in("{command} --help").has("--reserves")
     }
+  })
+}
+
+test "a spreadsheet's export is read from a file in a folder" with scenarios {
+  export = "\u{feff}Name,1.95,2,2.05,2.1,,\r\n,,,,,,\r\n"
+    + "\"Lee, Ada\",\u{2013}, XO ,x\u{2014},XX,,\r\nBea,xo,xo,R,,,\r\nCy,,,xxx,,,\r\n"
+  stdout = """
+    Ties: fewest jumps at the best height, then fewest failures up to the best height.
+
+    Place  Athlete   Best  1.95  2.00  2.05  2.10  Old place  Old number
+        1  Lee, Ada  2.00  -     xo    x-    xx    2          20079995
+        2  Bea       2.00  xo    xo    r           1          20079997
+           Cy        NM                xxx
+
+    Lee, Ada, 2.00: from 2 to 1
+      Was behind, now ahead of: Bea
+        Old: 4 against 2 in failures on the whole card.
+             Of those, 3 (x- at 2.05, xx at 2.10) against 0 were above 2.00, and shouldn't have mattered.
+        New: 1 against 2 in failures up to the best height.
+
+    Bea, 2.00: from 1 to 2
+      Was ahead of, now behind: Lee, Ada
+        Old: 2 against 4 in failures on the whole card.
+             Of those, 0 against 3 (x- at 2.05, xx at 2.10) were above 2.00, and shouldn't have mattered.
+        New: 2 against 1 in failures up to the best height.
+
+    """
+  with_tool(() => {
+    write_file("meet/final.csv", export)
+    expect run_command("recount meet/final.csv") == CommandResult { exit_code: 0, stdout }
+  })
+}
+
+test "equals whom late failures had parted share first, with --share-first" with scenarios {
+  input = """
+    Athlete,2.20,2.25,2.29
+    Ada,o,o,xxx
+    Bea,o,o,r
+    Cy,xo,xxx
+    """
+  stdout = """
+    Ties: fewest jumps at the best height, then fewest failures up to the best height.
+
+    Place  Athlete  Best  2.20  2.25  2.29  Old place  Old number
+       =1  Ada      2.25  o     o     xxx   2          22589996
+       =1  Bea      2.25  o     o     r     1          22589999
+        3  Cy       2.20  xo    xxx         3          22079995
+
+    Ada, 2.25: from 2 to =1
+      Was behind, now level with: Bea
+        Old: 3 against 0 in failures on the whole card.
+             Of those, 3 (xxx at 2.29) against 0 were above 2.25, and shouldn't have mattered.
+        New: equal in jumps at the best height (1) and failures up to the best height (0).
+
+    Bea, 2.25: from 1 to =1
+      Was ahead of, now level with: Ada
+        Old: 0 against 3 in failures on the whole card.
+             Of those, 0 against 3 (xxx at 2.29) were above 2.25, and shouldn't have mattered.
+        New: equal in jumps at the best height (1) and failures up to the best height (0).
+
+    """
+  with_tool(() => {
+    expect run_command("recount - --share-first", input: input)
+      == CommandResult { exit_code: 0, stdout }
+  })
+}
+
+test "an added rule breaks a tie that the old module left in the order of the sheet"
+    with scenarios {
+  input = """
+    Athlete,2.20,2.25,2.29
+    Ada,o,o,xxx
+    Bea,-,o,xxx
+    Cy,o,xxx
+    """
+  stdout = """
+    Ties: fewest jumps at the best height, then fewest failures up to the best height, then fewest jumps up to the best height.
+
+    Place  Athlete  Best  2.20  2.25  2.29  Old place  Old number
+        1  Bea      2.25  -     o     xxx   2          22589996
+        2  Ada      2.25  o     o     xxx   1          22589996
+        3  Cy       2.20  o     xxx         3          22089996
+
+    Bea, 2.25: from 2 to 1
+      Was behind, now ahead of: Ada
+        Old: 3 against 3 in failures on the whole card, so the order of the sheet decided.
+        New: 1 against 2 in jumps up to the best height.
+
+    Ada, 2.25: from 1 to 2
+      Was ahead of, now behind: Bea
+        Old: 3 against 3 in failures on the whole card, so the order of the sheet decided.
+        New: 2 against 1 in jumps up to the best height.
+
+    """
+  with_tool(() => {
+    expect run_command("recount - --ties at-best,failures,jumps", input: input)
+      == CommandResult { exit_code: 0, stdout }
+  })
+}
+
+test "with no tie rules, athletes at one height share a place" with scenarios {
+  input = """
+    Athlete,2.20,2.25,2.29
+    Ada,o,o,o
+    Bea,o,o,xxx
+    Cy,o,xxo,xxx
+    """
+  stdout = """
+    Ties: not broken.
+
+    Place  Athlete  Best  2.20  2.25  2.29  Old place  Old number
+        1  Ada      2.29  o     o     o     1          22989999
+       =2  Bea      2.25  o     o     xxx   2          22589996
+       =2  Cy       2.25  o     xxo   xxx   3          22569994
+
+    Bea, 2.25: from 2 to =2
+      Was ahead of, now level with: Cy
+        Old: 1 against 3 in jumps at the best height.
+        New: the same height, and ties aren't broken.
+
+    Cy, 2.25: from 3 to =2
+      Was behind, now level with: Bea
+        Old: 3 against 1 in jumps at the best height.
+        New: the same height, and ties aren't broken.
+
+    """
+  with_tool(() => {
+    expect run_command("recount - --ties none", input: input)
+      == CommandResult { exit_code: 0, stdout }
+  })
+}
+
+test "a rejection's line counts blank rows, and each line of a quoted heading" with scenarios {
+  expect_rejected(
+    "",
+    "\"Athlete\n(final)\",2.20,2.25,2.29\n\n \"Ada\",o,o,xxx\nBea,xx-,x,o\n",
+    "line 5: Bea's card continues after three consecutive failures, at 2.29",
+  )
+}
+
+test "generate prints a seed's competition" with scenarios {
+  stdout = """
+    Athlete,2.14,2.19,2.24,2.28,2.31,2.34,2.36
+    Goran Okoro,xo,o,xxo,xx-,x,,
+    Rafa Farah,o,o,xo,xxx,,,
+    Femi Tanaka,-,o,o,o,o,o,or
+    Bruno Okoro,o,o,xo,x-,xx,,
+    Amara Keller,o,o,o,xx-,x,,
+
+    """
+  with_tool(() => {
+    expect run_command("generate --seed 7 --athletes 5") == CommandResult { exit_code: 0, stdout }
+  })
+}
+
+test "compare prints the totals alone, with the moves across a cutoff" with scenarios {
+  stdout = """
+    Ties: fewest jumps at the best height, then fewest failures up to the best height.
+    q: placed in the top 3, ties included.
+
+    Competitions                                     4
+      with a changed place                           3
+      with a jump-off                                0
+    Places                                          20
+      changed                                        7
+        by failures above the best height            0
+        by ties left in the order of the sheet       7
+        by tie rules that differ from the old ones   0
+      moved across the cutoff                        3
+
+    """
+  with_tool(() => {
+    expect run_command("compare --seed 5 --count 4 --athletes 5 --top 3 --totals-only")
+      == CommandResult { exit_code: 0, stdout }
   })
 }
