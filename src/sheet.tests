@@ -530,3 +530,59 @@ test "a jump-off's cell is blank or one mark, below a heading" {
     message: "the card has marks past the jump-off's last round",
   }
 }
+
+// Most of these sheets have another fault, which a later check would find.
+test "of several faults, the one reported is the first in the order of the checks" {
+  for (text, line, start) in [
+    ("2.20,JO x\nAda\n\"Bea\"x,o", 3, "this isn't CSV"),
+    ("2.20,JO x\nAda", 1, "the first column is for names"),
+    ("A,JO x\nAda", 1, "each of the jump-off's columns needs a heading"),
+    ("A,JO 2.30\nAda", 1, "the first row needs the heights before the jump-off"),
+    ("A,220,JO x", 1, "each of the jump-off's columns needs a heading"),
+    ("A,220,JO 2.30", 1, "'220' isn't a height"),
+    ("A,2.20,JO 2.30", 1, "there are no cards"),
+    ("A,2.20,JO 2.30\nAda,ox\nBea,y,y,y\nCy", 3, "'y' isn't made of the marks"),
+    ("A,2.20,JO 2.30\nAda,ox\nBea,o,y,y\nCy", 3, "the card has marks past the jump-off's"),
+    ("A,2.20,JO 2.30\nAda,ox\nBea,o,y\nCy", 3, "a jump-off's mark is one o, x or r"),
+    ("A,2.20,JO 2.30\nAda,ox\nBea,o\nCy", 4, "the card needs a comma"),
+    ("A,2.20,JO 2.30\nAda,ox\nBea,o\nCy,", 2, "Ada's card goes back"),
+  ] {
+    expect reading_of(text) is :rejected(fault)
+      and fault.line == line
+      and fault.message.starts_with(start)
+  }
+}
+
+test "a row that isn't CSV is only said to have no comma if all of it has none outside quotes" {
+  for (row, lacks_comma) in [
+    (`"Ada" o`, true),
+    (` "Ada, B" o`, true),
+    ("\"Ada,o\nBea,o", true),
+    (`"Ada" ,o`, false),
+    ("\"Ada\nB\" ,o", false),
+    ("\"Ada\" {"B".repeat(200_000)}", false),
+  ] {
+    expect reading_of("A,2.00\n{row}\n") is :rejected(fault)
+      and fault.line == 2
+      and fault.message.starts_with("this isn't CSV")
+      and fault.message.ends_with("no comma outside quotes") == lacks_comma
+  }
+}
+
+test "a jump-off's bar is written just as the old module's heights are" {
+  var texts: List<Text> = [""]
+  for _ in 0..5 {
+    texts = [""] + texts.flat_map(start => ["0", "2", ".", "٢"][..].map(last => start + last))
+  }
+
+  for text in texts {
+    as_bar = reading_of("A,2.00,JO {text}\nAda,o,o")
+    match reading_of("A,{text}\nAda,o") {
+      :accepted(plain) => {
+        height = plain.entries[0].card.marks[0].height
+        expect as_bar is :accepted(jumped) and jumped.rounds[0].bar == height
+      }
+      :rejected(_) => expect as_bar is :rejected(_)
+    }
+  }
+}
