@@ -8,7 +8,7 @@ import ./countback { Rule, usual_rules }
 import ./cutoff { Cutoff, PlaceCount }
 import ./explain
 import ./generate { FieldSize }
-import ./old_module { BadSheet }
+import ./sheet_reader { BadSheet }
 import ./recount { Format, Recount }
 import ./report
 import ./sheet

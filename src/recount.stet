@@ -13,7 +13,7 @@ import ./cards { Card, Height, Mark }
 import ./countback { Rule, Tally, is_ahead, is_equal, tally, usual_rules }
 import ./cutoff { Cutoff, Qualification }
 import ./jump_off { Exit, Round, exit_of, has_legal_bars, has_legal_marks, is_better, outlasts }
-import ./old_module { BadSheet }
+import ./sheet_reader { BadSheet }
 import ./ranking { Place }
 import ./sheet { Entry, Sheet }
 

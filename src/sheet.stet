@@ -2,7 +2,7 @@
 import unicode
 import ./cards { Card, is_legal }
 import ./jump_off { Round }
-import ./old_module { BadSheet, OldModule, OldResult, OldSheet }
+import ./sheet_reader { BadSheet, SheetReader, OldResult, RawSheet }
 
 // A legal card, with what the old module made of it.
 pub data Entry { line: Int, card: Card, old_score: Int, old_place: Int? }
@@ -59,10 +59,10 @@ spec fn are_jumped_rounds(kept: [Round], found: [Round]) -> Bool {
 
 // One bad card rejects the whole sheet, since leaving it out could change everyone else's place.
 pub fn read(text: Str) -> Sheet {
-  claim before OldModule.results(sheet, _) { sheet == text }
-  claim OldModule.results.calls.size == 1
-  claim if OldModule.results failed _ { fails }
-  claim every OldModule.results(_, _) returned found {
+  claim before SheetReader.read(sheet, _) { sheet == text }
+  claim SheetReader.read.calls.size == 1
+  claim if SheetReader.read failed _ { fails }
+  claim every SheetReader.read(_, _) returned found {
     succeeds == is_acceptable(found.results)
       and if succeeds {
         is_copy(result.entries, found.results) and are_jumped_rounds(result.rounds, found.rounds)
@@ -70,7 +70,7 @@ pub fn read(text: Str) -> Sheet {
   }
 
   invisibles = Text.from_chars(text.chars.filter(char => unicode.is_default_ignorable(char)))
-  OldSheet { heading_line, results, rounds } = OldModule.results(text, invisibles)
+  RawSheet { heading_line, results, rounds } = SheetReader.read(text, invisibles)
   var entries = List<Entry>(), name_lines = Map<Text, Int>()
   for at, found in results {
     invariant is_acceptable(results[..at]) and is_copy(entries, results[..at])

@@ -1,4 +1,5 @@
-// Calls the organizers' older module, legacy/highjump.py. old_module.py answers the port.
+// Reads a sheet's text in Python, where the organizers' older module runs. sheet_reader.py answers
+// the port.
 import ./cards { Mark }
 import ./jump_off { Round }
 
@@ -13,11 +14,11 @@ pub data OldResult {
 
 // The results are in the order of the sheet. The old module knows nothing of jump-offs, so it's
 // given the sheet without the rounds' columns.
-pub data OldSheet { heading_line: Int, results: List<OldResult>, rounds: List<Round> }
+pub data RawSheet { heading_line: Int, results: List<OldResult>, rounds: List<Round> }
 
 pub data BadSheet { line: Int, message: Text }
 
-pub port OldModule {
+pub port SheetReader {
   // Python can't tell which characters are invisible, so it's given those that the sheet has.
-  results(sheet: Str, invisibles: Str) readonly -> OldSheet fails BadSheet
+  read(sheet: Str, invisibles: Str) readonly -> RawSheet fails BadSheet
 }

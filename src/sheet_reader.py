@@ -1,4 +1,4 @@
-"""The Python side of old_module.stet. The old module runs as it is, faults included."""
+"""Reads a sheet for sheet_reader.stet, partly through the old module."""
 
 import csv
 import io
@@ -7,7 +7,7 @@ from contextlib import suppress
 from decimal import Decimal
 
 import highjump
-from stet import Attempt, BadSheet, Mark, OldResult, OldSheet, Outcome, Round
+from stet import Attempt, BadSheet, Mark, OldResult, RawSheet, Outcome, Round
 
 OUTCOMES = {
     highjump.CLEARED: Outcome.cleared,
@@ -23,7 +23,7 @@ ATTEMPTS = {
 }
 
 
-def results(sheet, invisibles):
+def read(sheet, invisibles):
     try:
         rows, commaless = _read_rows(sheet, invisibles)
         if not rows:
@@ -37,7 +37,7 @@ def results(sheet, invisibles):
         OldResult(card.line, card.name, _marks(card), highjump.score(card), place)
         for card, place in zip(cards, highjump.places(cards))
     ]
-    return OldSheet(line, found, rounds)
+    return RawSheet(line, found, rounds)
 
 
 def _read_rows(sheet, invisibles):
