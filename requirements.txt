@@ -1,1 +1,1 @@
-# files: legacy/highjump.py
+# files: legacy/highjump.py src/old_module.py

@@ -1,4 +1,8 @@
-// Reads a sheet of cards through the old module, and rejects what that lets through.
+// Reads a sheet of cards. It's checked in this order, and the first fault rejects it:
+// 1. `decode` checks that it's UTF-8.
+// 2. sheet_reader.py checks how all of it is written, partly through the old module.
+// 3. `read` checks each card in turn: its name, and then that its marks are legal.
+// 4. `Recount.new` checks any jump-off's marks, and then its bars.
 import unicode
 import ./cards { Card, is_legal }
 import ./jump_off { Round }
