@@ -5,6 +5,9 @@ import ./plain { Model, Supplied }
 const final: [u8] = embed "../examples/final.csv"
 const seed1: [u8] = embed "../examples/seed1.csv"
 
+const usual_ties =
+  "Ties: fewest jumps at the best height, then fewest failures up to the best height."
+
 fn with_tool(scene: fn()) {
   scenarios.run(main, autostart: false, () => {
     write_file("final.csv", final)
@@ -12,68 +15,11 @@ fn with_tool(scene: fn()) {
   })
 }
 
-test "a rejected sheet exits with 1, and prints no places" with scenarios {
+// The command has to print just these lines, and exit with 0.
+fn expect_printed(arguments: Str, input: Str, lines: Str) {
   with_tool(() => {
-    expect run_command("recount -", input: "A,2.00,2.05\nAda,o\nBea,xxx,o\n") == CommandResult {
-      exit_code: 1,
-      stderr: "highjump: line 3: Bea's card continues after three consecutive failures, at 2.05\n",
-    }
-
-    write_file("latin1.csv", concat(["A,2.00\nB", [0xe9], "a,o\n"]))
-    expect run_command("recount latin1.csv")
-      == CommandResult { exit_code: 1, stderr: "highjump: line 2: the text isn't UTF-8\n" }
-  })
-}
-
-test "a first row that starts with an invisible character and a height is rejected" with scenarios {
-  with_tool(() => {
-    ran = run_command("recount -", input: "\u{200b}2.20,2.25,2.29\nAda,o,xxx\nBea,xo,xxx\n")
-    expect ran.exit_code == 1 and ran.stdout == "" and ran.stderr.contains("needs a heading")
-  })
-}
-
-test "a card entered again with other spaces or invisible characters is rejected" with scenarios {
-  with_tool(() => {
-    start = "Athlete,2.20,2.25,2.29\n"
-    for (options, cards, complaint) in [
-      (
-        " --top 2",
-        "Ada Berg,o,o,xxx\nBea Cole,xo,o,xxx\nAda\u{a0}Berg,o,o,xxx\n",
-        "line 4: Ada\u{a0}Berg already has a card on line 2",
-      ),
-      (
-        "",
-        "ADA  BERG,o,o,xxx\nBea Cole,xo,o,xxx\nAda Berg,xxx\n",
-        "line 4: Ada Berg already has a card on line 2",
-      ),
-      (
-        "",
-        "Ada Berg,o,o,xxx\n\u{200b} Ada \u{200b} Be\u{ad}rg,o,xxx\n",
-        "line 3: \u{200b} Ada \u{200b} Be\u{ad}rg already has a card on line 2",
-      ),
-      ("", "Ada Berg,o,o,xxx\n\u{200b},o,xxx\n", "line 3: the card has no name"),
-    ] {
-      expect run_command("recount -{options}", input: "{start}{cards}")
-        == CommandResult { exit_code: 1, stderr: "highjump: {complaint}\n" }
-    }
-  })
-}
-
-test "a space differs from no space, and names are printed as they were typed" with scenarios {
-  with_tool(() => {
-    input = "Athlete,2.20,2.25,2.29\nLi Na,o,o,xxx\nLina,o,xxx\nAda\u{a0}Berg,xo,xxx\n"
-    stdout = """
-      Ties: fewest jumps at the best height, then fewest failures up to the best height.
-
-      Place  Athlete   Best  2.20  2.25  2.29  Old place  Old number
-          1  Li Na     2.25  o     o     xxx   1          22589996
-          2  Lina      2.20  o     xxx         2          22089996
-          3  Ada\u{a0}Berg  2.20  xo    xxx         3          22079995
-
-      No place changed.
-
-      """
-    expect run_command("recount -", input: input) == CommandResult { exit_code: 0, stdout }
+    expect run_command(arguments, input: input)
+      == CommandResult { exit_code: 0, stdout: "{lines}\n" }
   })
 }
 
@@ -82,6 +28,72 @@ fn expect_rejected(options: Str, input: Str, complaint: Str) {
     expect run_command("recount - {options}", input: input)
       == CommandResult { exit_code: 1, stderr: "highjump: {complaint}\n" }
   })
+}
+
+// Returns the report's lines with single spaces, so that a test needn't line up its columns.
+fn lines_of(arguments: Str) -> List<Text> {
+  run_command(arguments).stdout.lines().map(line => line.words().list().join(" "))
+}
+
+test "a rejected sheet exits with 1, and prints no places" with scenarios {
+  expect_rejected(
+    "",
+    "A,2.00,2.05\nAda,o\nBea,xxx,o\n",
+    "line 3: Bea's card continues after three consecutive failures, at 2.05",
+  )
+}
+
+test "a file that isn't UTF-8 is rejected" with scenarios {
+  with_tool(() => {
+    write_file("latin1.csv", concat(["A,2.00\nB", [0xe9], "a,o\n"]))
+    expect run_command("recount latin1.csv")
+      == CommandResult { exit_code: 1, stderr: "highjump: line 2: the text isn't UTF-8\n" }
+  })
+}
+
+test "a first row that starts with an invisible character and a height is rejected" with scenarios {
+  expect_rejected(
+    "",
+    "\u{200b}2.20,2.25,2.29\nAda,o,xxx\nBea,xo,xxx\n",
+    "line 1: the first column is for names, so 2.20 needs a heading before it, as in Athlete,2.20",
+  )
+}
+
+test "a card entered again with other spaces or invisible characters is rejected" with scenarios {
+  (options, cards, complaint) = each(
+    (
+      "--top 2",
+      "Ada Berg,o,o,xxx\nBea Cole,xo,o,xxx\nAda\u{a0}Berg,o,o,xxx\n",
+      "line 4: Ada\u{a0}Berg already has a card on line 2",
+    ),
+    (
+      "",
+      "ADA  BERG,o,o,xxx\nBea Cole,xo,o,xxx\nAda Berg,xxx\n",
+      "line 4: Ada Berg already has a card on line 2",
+    ),
+    (
+      "",
+      "Ada Berg,o,o,xxx\n\u{200b} Ada \u{200b} Be\u{ad}rg,o,xxx\n",
+      "line 3: \u{200b} Ada \u{200b} Be\u{ad}rg already has a card on line 2",
+    ),
+    ("", "Ada Berg,o,o,xxx\n\u{200b},o,xxx\n", "line 3: the card has no name"),
+  )
+  expect_rejected(options, "Athlete,2.20,2.25,2.29\n{cards}", complaint)
+}
+
+test "a space differs from no space, and names are printed as they were typed" with scenarios {
+  input = "Athlete,2.20,2.25,2.29\nLi Na,o,o,xxx\nLina,o,xxx\nAda\u{a0}Berg,xo,xxx\n"
+  printed = """
+    {usual_ties}
+
+    Place  Athlete   Best  2.20  2.25  2.29  Old place  Old number
+        1  Li Na     2.25  o     o     xxx   1          22589996
+        2  Lina      2.20  o     xxx         2          22089996
+        3  Ada\u{a0}Berg  2.20  xo    xxx         3          22079995
+
+    No place changed.
+    """
+  expect_printed("recount -", input, printed)
 }
 
 test "a quoted first height is rejected, even after stray characters" with scenarios {
@@ -113,7 +125,8 @@ test "athletes who are joined on are ranked, and printed without their quotes" w
     Dee,
 
     """
-  rest = """
+  printed = """
+    {usual_ties}
     q: placed in the top 2, ties included.
 
     Place  Athlete     Best  2.20  2.25  2.29  Old place  Old number
@@ -125,7 +138,7 @@ test "athletes who are joined on are ranked, and printed without their quotes" w
 
     No place changed.
     """
-  expect_round("--top 2", input, rest)
+  expect_printed("recount - --top 2", input, printed)
 }
 
 test "a card's row with no comma is rejected" with scenarios {
@@ -164,7 +177,7 @@ test "two tie rules decide in one --ties, and are refused in two" with scenarios
   with_tool(() => {
     input = "Athlete,2.20,2.25,2.29\nAda,o,xo,xxx\nBea,xxo,o,xxx\n"
     stdout = """
-      Ties: fewest jumps at the best height, then fewest failures up to the best height.
+      {usual_ties}
 
       Place  Athlete  Best  2.20  2.25  2.29  Old place  Old number
           1  Bea      2.25  xxo   o     xxx   1          22589994
@@ -257,11 +270,6 @@ test "the help's options are refused just when one is repeated, or --reserves ha
       }
     }
   })
-}
-
-// Returns the report's lines with single spaces, so that a test needn't line up its columns.
-fn lines_of(arguments: Str) -> List<Text> {
-  run_command(arguments).stdout.lines().map(line => line.words().list().join(" "))
 }
 
 test "the supplied rules decide the places" with scenarios {
@@ -384,35 +392,32 @@ test "recount and compare print just what the plain model does" with scenarios {
 }
 
 test "an illegal jump-off exits with 1, gives the line, and prints no places" with scenarios {
-  with_tool(() => {
-    decided = "JO 2.29\nAda,o,o,xxx,o\nBea,o,o,xxx,x"
-    not_tied = "has a mark but doesn't take part"
-    for (options, rest, line, round, complaint) in [
-      ("", "JO 2.29\nAda,o,o,xxx,x\nBea,o,o,xxx,x\nCy,xo,o,xxx,o", 4, 1, "Cy {not_tied}"),
-      ("", "{decided}\n\nCy,xxx,,,r", 5, 1, "Cy {not_tied}"),
-      ("", "JO 2.29\nAda,o,o,xxx,o\nBea,o,xxx", 2, 1, "Ada {not_tied}"),
-      ("", "JO 2.29\nAda,xxx,,,o\nBea,xxx,,,x", 2, 1, "Ada {not_tied}"),
-      ("--share-first", decided, 2, 1, "Ada {not_tied}"),
-      ("--top 1", decided, 2, 1, "Ada {not_tied}"),
-      ("--standard 2.35", decided, 2, 1, "Ada {not_tied}"),
-      ("", "{decided}\nCy,-,o,r", 4, 1, "Cy is still in but has no mark"),
-      ("", "JO 2.31,{decided},o", 3, 2, "Bea has a mark but is already out"),
-      (
-        "",
-        "JO 2.29,JO 2.31\nAda,o,o,xxx,x,o\nBea,o,o,xxx,x,x",
-        1,
-        2,
-        "the bar has to be 2 cm below 2.29",
-      ),
-      ("", decided.replace("2.29", "2.25"), 1, 1, "the bar has to be above the tied best, 2.25"),
-    ] {
-      expect run_command("recount - {options}", input: "Athlete,2.20,2.25,2.29,{rest}\n")
-        == CommandResult {
-          exit_code: 1,
-          stderr: "highjump: line {line}: in round {round} of the jump-off, {complaint}\n",
-        }
-    }
-  })
+  decided = "JO 2.29\nAda,o,o,xxx,o\nBea,o,o,xxx,x"
+  not_tied = "has a mark but doesn't take part"
+  (options, rest, line, round, complaint) = each(
+    ("", "JO 2.29\nAda,o,o,xxx,x\nBea,o,o,xxx,x\nCy,xo,o,xxx,o", 4, 1, "Cy {not_tied}"),
+    ("", "{decided}\n\nCy,xxx,,,r", 5, 1, "Cy {not_tied}"),
+    ("", "JO 2.29\nAda,o,o,xxx,o\nBea,o,xxx", 2, 1, "Ada {not_tied}"),
+    ("", "JO 2.29\nAda,xxx,,,o\nBea,xxx,,,x", 2, 1, "Ada {not_tied}"),
+    ("--share-first", decided, 2, 1, "Ada {not_tied}"),
+    ("--top 1", decided, 2, 1, "Ada {not_tied}"),
+    ("--standard 2.35", decided, 2, 1, "Ada {not_tied}"),
+    ("", "{decided}\nCy,-,o,r", 4, 1, "Cy is still in but has no mark"),
+    ("", "JO 2.31,{decided},o", 3, 2, "Bea has a mark but is already out"),
+    (
+      "",
+      "JO 2.29,JO 2.31\nAda,o,o,xxx,x,o\nBea,o,o,xxx,x,x",
+      1,
+      2,
+      "the bar has to be 2 cm below 2.29",
+    ),
+    ("", decided.replace("2.29", "2.25"), 1, 1, "the bar has to be above the tied best, 2.25"),
+  )
+  expect_rejected(
+    options,
+    "Athlete,2.20,2.25,2.29,{rest}\n",
+    "line {line}: in round {round} of the jump-off, {complaint}",
+  )
 }
 
 test "a jump-off's rounds follow the heights, and settle just the tie for first" with scenarios {
@@ -440,14 +445,6 @@ test "rounds with no marks change nothing, even if nobody takes part" with scena
   })
 }
 
-fn expect_recount(input: Str, body: Str) {
-  heading = "Ties: fewest jumps at the best height, then fewest failures up to the best height."
-  with_tool(() => {
-    expect run_command("recount -", input: input)
-      == CommandResult { exit_code: 0, stdout: "{heading}\n\n{body}\n" }
-  })
-}
-
 test "a jump-off finds a winner, whose best includes its heights" with scenarios {
   input = """
     Athlete,1.84,1.88,1.91,JO 1.91,JO 1.89,JO 1.91
@@ -457,7 +454,9 @@ test "a jump-off finds a winner, whose best includes its heights" with scenarios
     Dee,xo,xo,xxx
     Eve,xxx
     """
-  body = """
+  printed = """
+    {usual_ties}
+
     Place  Athlete  Best  1.84  1.88  1.91  JO 1.91  JO 1.89  JO 1.91  Old place  Old number
         1  Bea      1.91  o     xo    xxx   x        o        o        2          18879995    after jump-off
         2  Ada      1.89  o     xo    xxx   x        o        x        1          18879995    after jump-off
@@ -475,7 +474,7 @@ test "a jump-off finds a winner, whose best includes its heights" with scenarios
         Old: 4 against 4 in failures on the whole card, so the order of the sheet decided.
         New: x against o in round 3 of the jump-off, at 1.91.
     """
-  expect_recount(input, body)
+  expect_printed("recount -", input, printed)
 }
 
 test "an athlete whose only rival declines wins without a jump" with scenarios {
@@ -485,7 +484,9 @@ test "an athlete whose only rival declines wins without a jump" with scenarios {
     Bea,o,o,xr,r
     Cy,o,xxx
     """
-  body = """
+  printed = """
+    {usual_ties}
+
     Place  Athlete  Best  2.20  2.25  2.29  JO 2.29  Old place  Old number
         1  Ada      2.25  o     o     xxx            2          22589996    after jump-off
         2  Bea      2.25  o     o     xr    r        1          22589998    after jump-off
@@ -503,7 +504,7 @@ test "an athlete whose only rival declines wins without a jump" with scenarios {
              Of those, 1 (xr at 2.29) against 3 (xxx at 2.29) were above 2.25, and shouldn't have mattered.
         New: r against no jump in round 1 of the jump-off, at 2.29.
     """
-  expect_recount(input, body)
+  expect_printed("recount -", input, printed)
 }
 
 test "those who are still in when the marks end wait for more of the jump-off" with scenarios {
@@ -514,7 +515,9 @@ test "those who are still in when the marks end wait for more of the jump-off" w
     Cy,o,o,xxx,x
     Dee,o,o,xxx,o
     """
-  body = """
+  printed = """
+    {usual_ties}
+
     Place  Athlete  Best  2.20  2.25  2.29  JO 2.29  Old place  Old number
        =1  Bea      2.29  o     o     xxx   o        2          22589996    jump-off
        =1  Dee      2.29  o     o     xxx   o        4          22589996    jump-off
@@ -553,7 +556,7 @@ test "those who are still in when the marks end wait for more of the jump-off" w
         Old: 3 against 3 in failures on the whole card, so the order of the sheet decided.
         New: x against o in round 1 of the jump-off, at 2.29.
     """
-  expect_recount(input, body)
+  expect_printed("recount -", input, printed)
 }
 
 test "the last two share first when they both decline" with scenarios {
@@ -563,7 +566,9 @@ test "the last two share first when they both decline" with scenarios {
     Bea,o,o,xxx,x,x,r
     Cy,o,o,xxx,x,x,r
     """
-  body = """
+  printed = """
+    {usual_ties}
+
     Place  Athlete  Best  2.20  2.25  2.29  JO 2.29  JO 2.27  JO 2.25  Old place  Old number
        =1  Bea      2.25  o     o     xxx   x        x        r        2          22589996    after jump-off
        =1  Cy       2.25  o     o     xxx   x        x        r        3          22589996    after jump-off
@@ -590,7 +595,7 @@ test "the last two share first when they both decline" with scenarios {
         Old: 3 against 3 in failures on the whole card, so the order of the sheet decided.
         New: r against x in round 1 of the jump-off, at 2.29.
     """
-  expect_recount(input, body)
+  expect_printed("recount -", input, printed)
 }
 
 test "an athlete who declines places behind one who fails in the same round" with scenarios {
@@ -600,7 +605,9 @@ test "an athlete who declines places behind one who fails in the same round" wit
     Bea,o,o,xxx,r
     Cy,o,o,xxx,x
     """
-  body = """
+  printed = """
+    {usual_ties}
+
     Place  Athlete  Best  2.20  2.25  2.29  JO 2.29  Old place  Old number
         1  Ada      2.29  o     o     xxx   o        1          22589996    after jump-off
         2  Cy       2.25  o     o     xxx   x        3          22589996    after jump-off
@@ -616,15 +623,7 @@ test "an athlete who declines places behind one who fails in the same round" wit
         Old: 3 against 3 in failures on the whole card, so the order of the sheet decided.
         New: r against x in round 1 of the jump-off, at 2.29.
     """
-  expect_recount(input, body)
-}
-
-fn expect_round(options: Str, input: Str, rest: Str) {
-  ties = "Ties: fewest jumps at the best height, then fewest failures up to the best height."
-  with_tool(() => {
-    expect run_command("recount - {options}", input: input)
-      == CommandResult { exit_code: 0, stdout: "{ties}\n{rest}\n" }
-  })
+  expect_printed("recount -", input, printed)
 }
 
 const heat = """
@@ -646,7 +645,8 @@ test "the reserves follow the new places, and a reserve no longer qualifies" wit
     Eve,xo,xxx
     Fay,xxx
     """
-  rest = """
+  printed = """
+    {usual_ties}
     q: placed in the top 2, ties included.
     R: reserves, the next 2 in line, ties included.
 
@@ -670,11 +670,12 @@ test "the reserves follow the new places, and a reserve no longer qualifies" wit
              Of those, 0 against 3 (xxx at 2.29) were above 2.25, and shouldn't have mattered.
         New: 2 against 1 in failures up to the best height.
     """
-  expect_round("--top 2 --reserves 2", input, rest)
+  expect_printed("recount - --top 2 --reserves 2", input, printed)
 }
 
 test "the reserves start below the last Q, even past the number of places" with scenarios {
-  rest = """
+  printed = """
+    {usual_ties}
     Q: cleared 1.91 or higher.
     q: placed in the top 1, ties included.
     R: reserves, the next 1 in line, ties included.
@@ -688,11 +689,12 @@ test "the reserves start below the last Q, even past the number of places" with 
 
     No place changed.
     """
-  expect_round("--standard 1.91 --top 1 --reserves 1", heat, rest)
+  expect_printed("recount - --standard 1.91 --top 1 --reserves 1", heat, printed)
 }
 
 test "an athlete with no clearance is never a reserve, even with room to spare" with scenarios {
-  rest = """
+  printed = """
+    {usual_ties}
     Q: cleared 1.91 or higher.
     q: placed in the top 3, ties included.
     R: reserves, the next 5 in line, ties included.
@@ -706,11 +708,12 @@ test "an athlete with no clearance is never a reserve, even with room to spare" 
 
     No place changed.
     """
-  expect_round("--standard 1.91 --top 3 --reserves 5", heat, rest)
+  expect_printed("recount - --standard 1.91 --top 3 --reserves 5", heat, printed)
 }
 
 test "if nobody qualified, the winner is the first reserve" with scenarios {
-  rest = """
+  printed = """
+    {usual_ties}
     Q: cleared 1.94 or higher.
     R: reserves, the next 2 in line, ties included.
 
@@ -723,11 +726,12 @@ test "if nobody qualified, the winner is the first reserve" with scenarios {
 
     No place changed.
     """
-  expect_round("--standard 1.94 --reserves 2", heat, rest)
+  expect_printed("recount - --standard 1.94 --reserves 2", heat, printed)
 }
 
 test "the heading gives the number of reserves even if there are none" with scenarios {
-  rest = """
+  printed = """
+    {usual_ties}
     q: placed in the top 4, ties included.
     R: reserves, the next 2 in line, ties included.
 
@@ -740,7 +744,7 @@ test "the heading gives the number of reserves even if there are none" with scen
 
     No place changed.
     """
-  expect_round("--top 4 --reserves 2", heat, rest)
+  expect_printed("recount - --top 4 --reserves 2", heat, printed)
 }
 
 test "the order of the sheet never chooses between equal reserves" with scenarios {
@@ -756,7 +760,8 @@ test "the order of the sheet never chooses between equal reserves" with scenario
 }
 
 test "the heading owns up to a tie for the last reserve" with scenarios {
-  rest = """
+  printed = """
+    {usual_ties}
     q: placed in the top 1, ties included.
     R: reserves, the next 1 in line, ties included.
 
@@ -775,7 +780,11 @@ test "the heading owns up to a tie for the last reserve" with scenarios {
         Old: 3 against 3 in failures on the whole card, so the order of the sheet decided.
         New: equal in jumps at the best height (1) and failures up to the best height (0).
     """
-  expect_round("--top 1 --reserves 1", "Athlete,2.20,2.25\nAda,o,o\nBea,o,xxx\nCy,o,xxx\n", rest)
+  expect_printed(
+    "recount - --top 1 --reserves 1",
+    "Athlete,2.20,2.25\nAda,o,o\nBea,o,xxx\nCy,o,xxx\n",
+    printed,
+  )
 }
 
 test "the totals are the same with reserves as without" with scenarios {
@@ -809,7 +818,7 @@ test "a spreadsheet's export is read from a file in a folder" with scenarios {
   export = "\u{feff}Name,1.95,2,2.05,2.1,,\r\n,,,,,,\r\n"
     + "\"Lee, Ada\",\u{2013}, XO ,x\u{2014},XX,,\r\nBea,xo,xo,R,,,\r\nCy,,,xxx,,,\r\n"
   stdout = """
-    Ties: fewest jumps at the best height, then fewest failures up to the best height.
+    {usual_ties}
 
     Place  Athlete   Best  1.95  2.00  2.05  2.10  Old place  Old number
         1  Lee, Ada  2.00  -     xo    x-    xx    2          20079995
@@ -842,8 +851,8 @@ test "equals whom late failures had parted share first, with --share-first" with
     Bea,o,o,r
     Cy,xo,xxx
     """
-  stdout = """
-    Ties: fewest jumps at the best height, then fewest failures up to the best height.
+  printed = """
+    {usual_ties}
 
     Place  Athlete  Best  2.20  2.25  2.29  Old place  Old number
        =1  Ada      2.25  o     o     xxx   2          22589996
@@ -861,12 +870,8 @@ test "equals whom late failures had parted share first, with --share-first" with
         Old: 0 against 3 in failures on the whole card.
              Of those, 0 against 3 (xxx at 2.29) were above 2.25, and shouldn't have mattered.
         New: equal in jumps at the best height (1) and failures up to the best height (0).
-
     """
-  with_tool(() => {
-    expect run_command("recount - --share-first", input: input)
-      == CommandResult { exit_code: 0, stdout }
-  })
+  expect_printed("recount - --share-first", input, printed)
 }
 
 test "an added rule breaks a tie that the old module left in the order of the sheet"
@@ -877,7 +882,7 @@ test "an added rule breaks a tie that the old module left in the order of the sh
     Bea,-,o,xxx
     Cy,o,xxx
     """
-  stdout = """
+  printed = """
     Ties: fewest jumps at the best height, then fewest failures up to the best height, then fewest jumps up to the best height.
 
     Place  Athlete  Best  2.20  2.25  2.29  Old place  Old number
@@ -894,12 +899,8 @@ test "an added rule breaks a tie that the old module left in the order of the sh
       Was ahead of, now behind: Bea
         Old: 3 against 3 in failures on the whole card, so the order of the sheet decided.
         New: 2 against 1 in jumps up to the best height.
-
     """
-  with_tool(() => {
-    expect run_command("recount - --ties at-best,failures,jumps", input: input)
-      == CommandResult { exit_code: 0, stdout }
-  })
+  expect_printed("recount - --ties at-best,failures,jumps", input, printed)
 }
 
 test "with no tie rules, athletes at one height share a place" with scenarios {
@@ -909,7 +910,7 @@ test "with no tie rules, athletes at one height share a place" with scenarios {
     Bea,o,o,xxx
     Cy,o,xxo,xxx
     """
-  stdout = """
+  printed = """
     Ties: not broken.
 
     Place  Athlete  Best  2.20  2.25  2.29  Old place  Old number
@@ -926,12 +927,8 @@ test "with no tie rules, athletes at one height share a place" with scenarios {
       Was behind, now level with: Bea
         Old: 3 against 1 in jumps at the best height.
         New: the same height, and ties aren't broken.
-
     """
-  with_tool(() => {
-    expect run_command("recount - --ties none", input: input)
-      == CommandResult { exit_code: 0, stdout }
-  })
+  expect_printed("recount - --ties none", input, printed)
 }
 
 test "a rejection's line counts blank rows, and each line of a quoted heading" with scenarios {
@@ -943,23 +940,20 @@ test "a rejection's line counts blank rows, and each line of a quoted heading" w
 }
 
 test "generate prints a seed's competition" with scenarios {
-  stdout = """
+  printed = """
     Athlete,2.14,2.19,2.24,2.28,2.31,2.34,2.36
     Goran Okoro,xo,o,xxo,xx-,x,,
     Rafa Farah,o,o,xo,xxx,,,
     Femi Tanaka,-,o,o,o,o,o,or
     Bruno Okoro,o,o,xo,x-,xx,,
     Amara Keller,o,o,o,xx-,x,,
-
     """
-  with_tool(() => {
-    expect run_command("generate --seed 7 --athletes 5") == CommandResult { exit_code: 0, stdout }
-  })
+  expect_printed("generate --seed 7 --athletes 5", "", printed)
 }
 
 test "compare prints the totals alone, with the moves across a cutoff" with scenarios {
-  stdout = """
-    Ties: fewest jumps at the best height, then fewest failures up to the best height.
+  printed = """
+    {usual_ties}
     q: placed in the top 3, ties included.
 
     Competitions                                     4
@@ -971,10 +965,6 @@ test "compare prints the totals alone, with the moves across a cutoff" with scen
         by ties left in the order of the sheet       7
         by tie rules that differ from the old ones   0
       moved across the cutoff                        3
-
     """
-  with_tool(() => {
-    expect run_command("compare --seed 5 --count 4 --athletes 5 --top 3 --totals-only")
-      == CommandResult { exit_code: 0, stdout }
-  })
+  expect_printed("compare --seed 5 --count 4 --athletes 5 --top 3 --totals-only", "", printed)
 }
