@@ -1,9 +1,15 @@
 // These call the real Python module.
-import random { Rng }
-import unicode
-import ./cards { Height }
-import ./jump_off { Attempt }
+import random
 import ./helpers { marks_of }
+import ./jump_off { Attempt }
+import ./sheet/characters { draw_strays, invisibles, spaces }
+
+pub type Reading = accepted(Sheet) | rejected(BadSheet)
+
+pub fn reading_of(text: Str) -> Reading {
+  given = read(text) catch e { return :rejected(e) }
+  :accepted(given)
+}
 
 test "cards come back with their old numbers and places" {
   entries = read("Athlete,2.00,2.05,2.10\nAda,xo,-,xxx\nBéa,,o,r\nCai,xxx\n").entries
@@ -16,35 +22,6 @@ test "cards come back with their old numbers and places" {
 test "the lowest and highest heights cross from Python exactly" {
   expect read("A,0.01,9.99\nAda,o,o").entries[0].card.marks.map(mark => "{mark.height}")
     == ["0.01", "9.99"]
-}
-
-test "a first row that starts with a height is rejected" {
-  expect read("\n2.20,2.25,2.29,2.32\nAda,o,o,xxx\nBea,o,xxx") fails BadSheet {
-    line: 2,
-    message: "the first column is for names, so 2.20 needs a heading before it, as in Athlete,2.20",
-  }
-}
-
-test "no mark is credited to another height than its own, however the first row starts" (
-  drawn: List<Height>,
-  unreached: u8,
-  drops_zeros: Bool,
-) {
-  var heights = ([Height.units(200)] + drawn).sorted()
-  heights.dedup()
-  cleared = heights[..heights.size - Int(unreached) % heights.size]
-  written = heights.map(height => {
-    if drops_zeros { "{height.text().without_trailing_zeros()}" } else { "{height}" }
-  })
-
-  rest = "{written.join(",")}\nAda{",o".repeat(cleared.size)}"
-  for heading in ["Athlete,", ",", "Group 1,", "2024,"] {
-    expect read("{heading}{rest}").entries[0].card.marks.map(mark => mark.height) == cleared
-  }
-
-  for start in ["", " ", "\u{feff}", ",,\r\n", "\u{200b}", "\u{feff}\u{feff}\u{a0}\u{ad}"] {
-    expect read("{start}{rest}") fails BadSheet { .. }
-  }
 }
 
 test "the old module's complaints are passed on" {
@@ -80,176 +57,6 @@ test "the other breaches are each given their own reason" {
     line: 2,
     message: "Ada's card goes back to a height that was already cleared or passed, at 2.05",
   }
-}
-
-test "a name is the same however its accents were typed" {
-  expect read("A,2.00\nBéa,o\n{each("BÉA", "Be\u{301}a")},o") fails BadSheet { line: 3, .. }
-  expect read("A,2.00\nBéa,o\nBea,o").entries.size == 2
-}
-
-test "an athlete has one card" {
-  expect read("A,2.00\nAda,o\nBea,o\nADA,xo") fails BadSheet {
-    line: 4,
-    message: "ADA already has a card on line 2",
-  }
-}
-
-// These two lists are written out from Unicode's, so that they don't depend on the library. They
-// leave out the control characters and the marks that change the direction of text.
-const spaces = chars_in([
-  (0x20, 0x20),
-  (0xa0, 0xa0),
-  (0x1680, 0x1680),
-  (0x2000, 0x200a),
-  (0x202f, 0x202f),
-  (0x205f, 0x205f),
-  (0x3000, 0x3000),
-])
-
-const invisibles = chars_in([
-  (0xad, 0xad),
-  (0x34f, 0x34f),
-  (0x115f, 0x1160),
-  (0x17b4, 0x17b5),
-  (0x180b, 0x180f),
-  (0x200b, 0x200d),
-  (0x2060, 0x2065),
-  (0x206a, 0x206f),
-  (0x3164, 0x3164),
-  (0xfe00, 0xfe0f),
-  (0xfeff, 0xfeff),
-  (0xffa0, 0xffa0),
-  (0xfff0, 0xfff8),
-  (0x1bca0, 0x1bca3),
-  (0x1d173, 0x1d17a),
-  (0xe0000, 0xe0fff),
-])
-
-const apostrophes = chars_in([(0x27, 0x27), (0x2018, 0x2019), (0x2bc, 0x2bc)])
-
-// Returns a list for each range, so that a draw can favor the short ranges.
-fn chars_in(ranges: [(u32, u32)]) -> List<List<Char>> {
-  var groups = List<List<Char>>()
-  for (first, last) in ranges {
-    var group = List<Char>()
-    for code in first..=last { group.push(Char.of(code) else panic("a typo")) }
-    groups.push(group)
-  }
-
-  groups
-}
-
-fn draw_char(groups: [List<Char>], edit rng: Rng) -> Char {
-  group = groups[rng.below(groups.size)]
-  group[rng.below(group.size)]
-}
-
-// Types the same name in another way. An invisible character may even part a letter from its
-// accent.
-fn retype(name: Str, edit rng: Rng) -> Text {
-  cased = [name, unicode.upper(name), unicode.lower(name)][rng.below(3)]
-  accented = if rng.chance(0.5) { unicode.nfd(cased) } else { unicode.nfc(cased) }
-  var typed = ""
-  for char in "{" ".repeat(rng.below(2))}{accented}{" ".repeat(rng.below(2))}".chars {
-    for _ in 0..if char == ' ' { rng.between(1, 3) } else { 1 } {
-      while rng.chance(0.2) { typed.push_char(draw_char(invisibles, edit rng)) }
-      typed.push_char(match char {
-        ' ' => draw_char(spaces, edit rng)
-        '\'' => draw_char(apostrophes, edit rng)
-        else => char
-      })
-    }
-  }
-
-  while rng.chance(0.2) { typed.push_char(draw_char(invisibles, edit rng)) }
-  typed
-}
-
-// No two of these are the same athlete, and the first is nobody.
-const athletes: List<Text> = [
-  "", "Li Na", "Lina", "Lin A", "Li-Na", "Na Li", "Li Na 2", "Li Na ²", "Béa Cole", "Bea Cole",
-  "Lê Thị Huệ", "Lê Thị Huê", "Jo Strauß", "Νίκος", "우 상혁", "우상혁", "Ada O'Neil", "Ada ONeil",
-  "Ada O Neil", "N'Golo D'Ávila",
-]
-
-test "a sheet is rejected just when an athlete is on it twice or has no name, however it's typed" (
-  seed: Int,
-) {
-  var rng = random.new(seed)
-  for _ in 0..10 {
-    var field = List<Text>(), typed = List<Text>(), fault: BadSheet? = none
-    for at in 0..rng.between(1, 7) {
-      athlete = athletes[rng.below(athletes.size)]
-      name = unicode.trim(retype(athlete, edit rng))
-      if athlete == "" {
-        fault = BadSheet { line: at + 2, message: "the card has no name" }
-      } else if field.find(athlete) is some(first) {
-        fault = BadSheet { line: at + 2, message: "{name} already has a card on line {first + 2}" }
-      }
-
-      field.push(athlete)
-      typed.push(name)
-      if fault is not none { break }
-    }
-
-    given = read("A,2.00\n{typed.map(name => "{name},o\n").join("")}") catch e {
-      expect fault == e
-      continue
-    }
-
-    expect fault is none and given.entries.map(entry => entry.card.name) == typed
-  }
-}
-
-test "every invisible character is ignored, and every kind of space is a space" {
-  unseen = Text.from_chars(invisibles.flat_map(group => group))
-  blank = Text.from_chars(spaces.flat_map(group => group))
-  expect read("A,2.00\nLi Na,o\nL{unseen}i{blank}Na,o") fails BadSheet { line: 3, .. }
-  expect read("A,2.00\n{unseen}{blank}{unseen},o") fails BadSheet {
-    line: 2,
-    message: "the card has no name",
-  }
-}
-
-test "any two of the four apostrophes are the same, and their lookalikes are not" {
-  all = apostrophes.flat_map(group => group)
-  (first, second) = (all[each(0..all.size)], all[each(0..all.size)])
-  expect read("A,2.00\nO{first}Neil,o\nO{second}Neil,o") fails BadSheet { line: 3, .. }
-
-  // The letter ŉ has an apostrophe in it, which only shows once its case is ignored.
-  expect read("A,2.00\nAda \u{149},o\nADA {first}N,o") fails BadSheet { line: 3, .. }
-
-  others = "`\"\u{b4}\u{2bb}\u{2032}".chars.map(other => "O{other}Neil,o\n").join("")
-  expect read("A,2.00\nO{first}Neil,o\n{others}").entries.size == 6
-}
-
-test "invisible characters don't make a height into the names' heading" {
-  unseen = Text.from_chars(invisibles.flat_map(group => group))
-  first = each("\u{200b}2.20", "2.\u{200e}20", "{unseen} 2.20 {unseen}")
-  expect read("{first},2.25\nAda,{each("o", "o,xxx")}") fails BadSheet {
-    line: 1,
-    message: "the first column is for names, so 2.20 needs a heading before it, as in Athlete,2.20",
-  }
-
-  expect read("{unseen},2.25\nAda,o").entries.size == 1
-}
-
-type Reading = accepted(Sheet) | rejected(BadSheet)
-
-fn reading_of(text: Str) -> Reading {
-  given = read(text) catch e { return :rejected(e) }
-  :accepted(given)
-}
-
-fn draw_strays(edit rng: Rng) -> Text {
-  // A name can't have these inside it, but they're just as hard to see.
-  controls = chars_in([(0x9, 0x9), (0xc, 0xc), (0x61c, 0x61c), (0x200e, 0x200f), (0x202a, 0x202e)])
-  var strays = ""
-  while rng.chance(0.6) {
-    strays.push_char(draw_char([spaces, invisibles, controls][rng.below(3)], edit rng))
-  }
-
-  strays
 }
 
 test "spaces and invisible characters before a row's opening quote never change the answer" (
@@ -357,65 +164,6 @@ test "a row with no comma is reported as that, even if it isn't CSV or shows not
 
 test "a cell that's too long for Python's CSV reader is rejected on its own line" {
   expect read("A,2.00\n \"Ada\",o\n{"B".repeat(200_000)},o\nCai,o") fails BadSheet { line: 3, .. }
-}
-
-test "no mark moves up a height when the comma after the names' heading is missing" (
-  drawn: List<Height>,
-  seed: Int,
-) {
-  var rng = random.new(seed), heights = ([Height.units(200)] + drawn).sorted()
-  heights.dedup()
-  heading = ["Athlete", "Group 2", "Final 9.1.", "A, B"][rng.below(4)]
-  gap = ["", " ", ";", "\t", "\r\n"][rng.below(5)]
-  var first = ""
-  for char in "{heights[0]}".chars {
-    while rng.chance(0.2) { first.push_char(draw_char(invisibles, edit rng)) }
-    first.push_char(char)
-  }
-
-  cell = "{heading}{gap}{first}{draw_strays(edit rng)}"
-  quote = if cell.has(',') or cell.has('\n') or rng.chance(0.3) { "\"" } else { "" }
-  rest = heights[1..].map(height => ",{height}").join("")
-  expect reading_of("\n{quote}{cell}{quote}{rest}\nAda,o") is :rejected(fault)
-    and fault.line == 2
-    and fault.message.contains("heading")
-}
-
-test "of all short headings, just a height or what ends in one with a point is rejected" {
-  var headings: List<Text> = [""]
-  for _ in 0..5 {
-    headings = [""] + headings.flat_map(start => ["A", "2", ".", " "][..].map(last => start + last))
-  }
-
-  for heading in headings {
-    shown = heading.trim()
-    reading = reading_of("{heading},2.50\nAda,o")
-    if shown == "2" or shown.ends_with("2.2") or shown.ends_with("2.22") {
-      expect reading is :rejected(fault) and fault.message.contains("heading")
-    } else {
-      expect reading == reading_of("Athlete,2.50\nAda,o")
-    }
-  }
-}
-
-test "the Turkish dotted and dotless i aren't matched with i and I" {
-  expect read("A,2.00\nIŞIK,o\nIşık,o\nİPEK,o\nipek,o").entries.size == 4
-}
-
-test "a control character is reported as one, even if it's also a space or invisible" {
-  control = each("\t", "\u{85}", "\u{2028}", "\u{61c}", "\u{200e}", "\u{202e}", "\u{2066}")
-  name = each("Ada{control} Berg", "\u{200b}{control}\u{200b}")
-  expect read("A,2.00\nAda Berg,o\n{name},o") fails BadSheet {
-    line: 3,
-    message: "the name has a control character",
-  }
-}
-
-test "a name can't forge a line of the report, or move the cursor" {
-  expect read("A,2.00\n\"Ada{each("\n", "\r", "\t", "\u{1b}", "\u{202e}")}Lee\",o") fails BadSheet {
-    line: 2,
-    message: "the name has a control character",
-  }
 }
 
 // The rule as a judge would put it, on the letters alone.

@@ -1,6 +1,6 @@
 // Which sheets `recount` accepts, and how it rejects the others.
 import server/scenarios { CommandResult, run_command, write_file }
-import ../main { expect_printed, expect_rejected, final, usual_ties, with_tool }
+import ../main { expect_printed, expect_rejected, usual_ties, with_tool }
 
 test "a spreadsheet's export is read from a file in a folder" with scenarios {
   export = "\u{feff}Name,1.95,2,2.05,2.1,,\r\n,,,,,,\r\n"
