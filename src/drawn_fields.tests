@@ -1,4 +1,5 @@
-// Checks whole recounts, through the Python module, on small fields that are full of ties.
+// Checks whole recounts, through the Python module, on small drawn fields that are full of ties.
+// The plain model that most are compared with is in plain.tests.
 import random { Rng }
 import ./cards { Height }
 import ./changes
@@ -52,7 +53,47 @@ fn sheet_of(field: [Athlete], has_finishes: Bool = true) -> Text {
   text
 }
 
-// The model counts letters, never sees a finish, and calls none of the program's rules.
+// The plain model is slow, so the lists are short.
+type SmallField = List<Athlete> where it.size <= 12
+type FewRules = List<Rule> where it.size <= 4
+
+// Says the same in the plain model's terms.
+fn supplied_for(format: Format) -> Supplied {
+  Supplied {
+    rules: format.rules.map(rule => "{rule.word}"),
+    shares_first: format.shares_first,
+    standard: format.cutoff.standard.map(height => "{height}"),
+    top: format.cutoff.top,
+    reserves: format.cutoff.reserves,
+  }
+}
+
+test "the default format is the plain model's" { expect supplied_for(Format {}) == Supplied {} }
+
+fn explanations(recounted: Recount) -> Text {
+  explain.changes_text(changes.find(recounted), recounted)
+}
+
+// The program has to print what the plain model does, or reject a jump-off on the same line.
+// Returns the recount, or none if they both rejected the sheet.
+fn recount_as_modeled(text: Str, format: Format) -> Recount? {
+  model = Model(text, supplied_for(format)) catch illegal {
+    _ = Recount(sheet.read(text), format) catch e {
+      expect e.line == illegal.line and e.message.contains("jump-off")
+      return none
+    }
+
+    panic("an illegal jump-off was accepted:\n{text}")
+  }
+
+  recounted = Recount(sheet.read(text), format)
+  expect report.results(recounted) == model.results()
+  expect explanations(recounted) == model.explanations()
+  recounted
+}
+
+// A second, smaller model, of just the order. It counts letters, never sees a finish, and calls
+// none of the program's rules.
 fn sort_key(athlete: Athlete, rules: [Rule]) -> List<Int> {
   cells = athlete.cells()
   letters = cells.join("")
@@ -111,10 +152,6 @@ test "places and qualifiers match a plain model" (
   expect explain.changes_text(changed, recounted).count(": from ") == changed.size
 }
 
-// The model is slow, so the lists are short.
-type SmallField = List<Athlete> where it.size <= 12
-type FewRules = List<Rule> where it.size <= 4
-
 test "what's printed matches a plain model" (
   field: SmallField,
   rules: FewRules,
@@ -124,16 +161,7 @@ test "what's printed matches a plain model" (
 ) {
   standard: Height? = if has_standard { 2.05 } else { none }
   format = Format { rules, shares_first, cutoff: Cutoff { standard, top } }
-  recounted = Recount(sheet.read(sheet_of(field)), format)
-  model = Model(sheet_of(field), Supplied {
-    rules: rules.map(rule => "{rule.word}"),
-    shares_first,
-    standard: standard.map(height => "{height}"),
-    top,
-  })
-
-  expect report.results(recounted) == model.results()
-  expect explain.changes_text(changes.find(recounted), recounted) == model.explanations()
+  expect recount_as_modeled(sheet_of(field), format) is not none
 }
 
 // The copies of each athlete make ties likely.
@@ -146,20 +174,12 @@ test "the reserves match a plain model, and their marks are all that they change
 ) {
   field = drawn + drawn.first_items(3)
   standard: Height? = if has_standard or top is none { 2.05 } else { none }
-  given = sheet.read(sheet_of(field))
-  marked = Recount(given, Format { rules, cutoff: Cutoff { standard, top, reserves } })
-  unmarked = Recount(given, Format { rules, cutoff: Cutoff { standard, top } })
-  model = Model(sheet_of(field), Supplied {
-    rules: rules.map(rule => "{rule.word}"),
-    standard: standard.map(height => "{height}"),
-    top,
-    reserves,
-  })
-
-  expect report.results(marked) == model.results()
+  format = Format { rules, cutoff: Cutoff { standard, top, reserves } }
+  marked = recount_as_modeled(sheet_of(field), format) else panic("it has no jump-off")
+  unmarked =
+    Recount(sheet.read(sheet_of(field)), Format { rules, cutoff: Cutoff { standard, top } })
   expect marked.standings == unmarked.standings
-  expect explain.changes_text(changes.find(marked), marked)
-    == explain.changes_text(changes.find(unmarked), unmarked)
+  expect explanations(marked) == explanations(unmarked)
 }
 
 // This reads the heading as an official would, since the model could share its mistakes.
@@ -181,23 +201,6 @@ test "no more athletes are marked than the heading says, unless it says that tie
   }
 }
 
-// Returns whether the sheet was accepted.
-fn expect_as_modeled(text: Str, format: Format, supplied: Supplied) -> Bool {
-  model = Model(text, supplied) catch illegal {
-    _ = Recount(sheet.read(text), format) catch e {
-      expect e.line == illegal.line and e.message.contains("jump-off")
-      return false
-    }
-
-    panic("an illegal jump-off was accepted:\n{text}")
-  }
-
-  recounted = Recount(sheet.read(text), format)
-  expect report.results(recounted) == model.results()
-  expect explain.changes_text(changes.find(recounted), recounted) == model.explanations()
-  true
-}
-
 test "every way to mark two rounds for three athletes matches a plain model" {
   marks = ["", "o", "x", "r"]
   rows = marks[..].flat_map(first => marks[..].map(second => "{first},{second}"))
@@ -207,7 +210,7 @@ test "every way to mark two rounds for three athletes matches a plain model" {
     for bea in rows {
       for cai in rows {
         cards = "Ada,o,o,xxx,{ada}\nDee,xo,o,r\nBea,o,o,xr,{bea}\nCai,-,o,xxx,{cai}"
-        if expect_as_modeled("{heading}\n{cards}", Format {}, Supplied {}) { accepted += 1 }
+        if recount_as_modeled("{heading}\n{cards}", Format {}) is not none { accepted += 1 }
       }
     }
   }
@@ -248,15 +251,13 @@ test "a legal jump-off matches a plain model, and so does one with a slip in it"
 
   rng.shuffle(edit field)
   format = Format { rules }
-  supplied = Supplied { rules: rules.map(rule => "{rule.word}") }
   before = Recount(sheet.read(sheet_of(field)), format).standings
   tied = List.filled_by(field.size, at => at).filter(at => before[at].place.tie == :jump_off)
   var rows = sheet_of(field).lines().map(line => line.split(',').map(cell => "{cell}"))
   add_jump_off(edit rows, tied.map(at => at + 2), edit rng)
   text = rows.map(row => row.join(",")).join("\n")
-  expect expect_as_modeled(text, format, supplied)
-
-  for at, after in Recount(sheet.read(text), format).standings {
+  jumped = recount_as_modeled(text, format) else panic("a legal jump-off was rejected:\n{text}")
+  for at, after in jumped.standings {
     expect if tied.has(at) { after.place.number <= tied.size } else { after == before[at] }
     expect (after.old_score, after.old_place) == (before[at].old_score, before[at].old_place)
   }
@@ -268,7 +269,7 @@ test "a legal jump-off matches a plain model, and so does one with a slip in it"
   column = rng.between(5, rows[0].size - 1)
   slips: [Str] = if at == 0 { ["JO 2.00", "JO 2.05", "JO 2.08"] } else { ["", "o", "x", "r"] }
   rows[at][column] = slips[rng.below(slips.size)]
-  _ = expect_as_modeled(rows.map(row => row.join(",")).join("\n"), format, supplied)
+  _ = recount_as_modeled(rows.map(row => row.join(",")).join("\n"), format)
 }
 
 // The second opinion here is the old module's own, on the same cards with the finishes erased.
@@ -312,5 +313,5 @@ test "a damaged sheet is recounted or rejected, and never crashes" (position: u8
 
   recounted = Recount(given, Format {})
   expect recounted.standings.size + recounted.no_marks.size == given.entries.size
-  _ = explain.changes_text(changes.find(recounted), recounted)
+  _ = explanations(recounted)
 }
