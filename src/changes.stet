@@ -12,28 +12,13 @@ pub table Side | words: Str {
   behind       | "behind"
 }
 
-// Why the old module put two athletes in an order that the recount doesn't.
-pub table Cause | words: Str {
-  late_failures | "failures above the best height"
-  sheet_order   | "ties left in the order of the sheet"
-  other_rules   | "tie rules that differ from the old ones"
-}
-
-// There can be three: one of the old module's faults, the supplied rules, and a jump-off. That last
-// one isn't a Cause, since those are for the totals, and no generated competition has its marks.
+// Why two athletes aren't in the order that the old module put them in. There can be three causes
+// at once: one of the old module's two faults, the supplied rules, and a jump-off.
 pub data Causes {
-  late_failures: Bool = false,
-  sheet_order: Bool = false,
-  other_rules: Bool = false,
-  jump_off: Bool = false,
-}
-
-pub fn Causes.has(self, cause: Cause) -> Bool {
-  match cause {
-    :late_failures => @late_failures
-    :sheet_order => @sheet_order
-    :other_rules => @other_rules
-  }
+  late_failures: Bool = false,  // the old number counted failures above the best height
+  sheet_order: Bool = false,    // the old module left a tie in the order of the sheet
+  other_rules: Bool = false,    // the supplied tie rules differ from the old ones
+  jump_off: Bool = false,       // a jump-off parted two who were level
 }
 
 // A rival whom the athlete no longer stands beside as before. `rival` is an index of the standings.

@@ -11,13 +11,7 @@ fn changes_of(cards: [Str], rules: [Rule] = usual_rules) -> List<Change> {
 }
 
 // The changes when the first two athletes are the only ones to move.
-fn pair(was: (Side, Side), now: (Side, Side), cause: Cause) -> List<Change> {
-  causes = Causes {
-    late_failures: cause == :late_failures,
-    sheet_order: cause == :sheet_order,
-    other_rules: cause == :other_rules,
-  }
-
+fn pair(was: (Side, Side), now: (Side, Side), causes: Causes) -> List<Change> {
   [
     Change { athlete: 0, shifts: [Shift { rival: 1, was: was.0, now: now.0, causes }] },
     Change { athlete: 1, shifts: [Shift { rival: 0, was: was.1, now: now.1, causes }] },
@@ -30,25 +24,27 @@ test "nothing changes when the late failures made no difference" {
 
 test "late failures that reversed two athletes" {
   expect changes_of(["o,o,xxx", "xo,o,r"])
-    == pair((:behind, :ahead), (:ahead, :behind), :late_failures)
+    == pair((:behind, :ahead), (:ahead, :behind), Causes { late_failures: true })
 }
 
 test "late failures that split two equals" {
-  expect changes_of(["o,r", "o,xxx"]) == pair((:ahead, :behind), (:level, :level), :late_failures)
+  expect changes_of(["o,r", "o,xxx"])
+    == pair((:ahead, :behind), (:level, :level), Causes { late_failures: true })
 }
 
 test "late failures that made two numbers equal, which the sheet then put in the wrong order" {
   expect changes_of(["xo,o,xxr", "o,o,xxx"])
-    == pair((:ahead, :behind), (:behind, :ahead), :late_failures)
+    == pair((:ahead, :behind), (:behind, :ahead), Causes { late_failures: true })
 }
 
 test "late failures aren't blamed when both athletes had as many" {
-  expect changes_of(["o,xxx", "o,x-,xx"]) == pair((:ahead, :behind), (:level, :level), :sheet_order)
+  expect changes_of(["o,xxx", "o,x-,xx"])
+    == pair((:ahead, :behind), (:level, :level), Causes { sheet_order: true })
 }
 
 test "late failures aren't blamed for what the supplied rules changed" {
   expect changes_of(["xxo,o,r", "o,xo,xxx"], [:failures])
-    == pair((:ahead, :behind), (:behind, :ahead), :other_rules)
+    == pair((:ahead, :behind), (:behind, :ahead), Causes { other_rules: true })
 }
 
 test "an athlete who passes one rival and is passed by another keeps the place" {
@@ -68,11 +64,8 @@ test "old places that don't follow from the old numbers are never explained" {
 test "what a jump-off decided is put down to it, and not to the tie rules" {
   text = "Athlete,2.00,2.05,JO 2.05\nAda,o,xxx,x\nBea,o,xxx,o"
   found = find(Recount(sheet.read(text), Format { rules: each(usual_rules, [], [:jumps]) }))
-  causes = Causes { sheet_order: true, jump_off: true }
-  expect found == [
-    Change { athlete: 0, shifts: [Shift { rival: 1, was: :ahead, now: :behind, causes }] },
-    Change { athlete: 1, shifts: [Shift { rival: 0, was: :behind, now: :ahead, causes }] },
-  ]
+  expect found
+    == pair((:ahead, :behind), (:behind, :ahead), Causes { sheet_order: true, jump_off: true })
 }
 
 test "nothing changes when a jump-off ends in the old order" {

@@ -1,14 +1,18 @@
 // Adds up how the two versions differ over many competitions.
 import unicode { Align }
-import ./changes { Cause, Change }
+import ./changes { Causes, Change }
 import ./recount { Format, Recount, has_crossed }
 
+// A place that changed for two causes is counted under both. There's no total for the places that a
+// jump-off changed, since no generated competition has its marks.
 pub type Totals {
   competitions: Int = 0,
   changed_competitions: Int = 0,
   places: Int = 0,
   changed_places: Int = 0,
-  by_cause: Map<Cause, Int> = Map(),  // A place that changed for two causes is counted under both.
+  by_late_failures: Int = 0,
+  by_sheet_order: Int = 0,
+  by_other_rules: Int = 0,
   jump_offs: Int = 0,
   changed_qualifications: Int = 0,
 }
@@ -20,13 +24,15 @@ pub fn Totals.add(edit self, recount: Recount, changes: [Change]) {
   claim @changed_competitions == old @changed_competitions + Int(changes.size > 0)
   claim @places == old @places + recount.standings.size
   claim @changed_places == old @changed_places + changes.size
-  claim every cause: Cause {
-    @by_cause.get(cause) is some(total)
-      and total
-        == ((old @by_cause).get(cause) else 0)
-          + changes.count(change => change.shifts.any(shift => shift.causes.has(cause)))
-  }
-
+  claim @by_late_failures
+    == old @by_late_failures
+      + changes.count(change => change.shifts.any(shift => shift.causes.late_failures))
+  claim @by_sheet_order
+    == old @by_sheet_order
+      + changes.count(change => change.shifts.any(shift => shift.causes.sheet_order))
+  claim @by_other_rules
+    == old @by_other_rules
+      + changes.count(change => change.shifts.any(shift => shift.causes.other_rules))
   claim @jump_offs
     == old @jump_offs + Int(any standing in recount.standings { standing.place.tie == :jump_off })
 
@@ -39,16 +45,17 @@ pub fn Totals.add(edit self, recount: Recount, changes: [Change]) {
   if not changes.is_empty() { @changed_competitions += 1 }
   @places += recount.standings.size
   @changed_places += changes.size
-  for cause in Cause.all {
-    @by_cause.get_or_insert(cause, 0) += changes.count(
-      change => change.shifts.any(shift => shift.causes.has(cause))
-    )
-  }
-
+  @by_late_failures += count_blamed_on(changes, causes => causes.late_failures)
+  @by_sheet_order += count_blamed_on(changes, causes => causes.sheet_order)
+  @by_other_rules += count_blamed_on(changes, causes => causes.other_rules)
   if recount.standings.any(standing => standing.place.tie == :jump_off) { @jump_offs += 1 }
   @changed_qualifications += recount.standings.count(
     standing => standing.crossed(recount.format.cutoff)
   )
+}
+
+fn count_blamed_on(changes: [Change], has_cause: fn(Causes) -> Bool) -> Int {
+  changes.count(change => change.shifts.any(shift => has_cause(shift.causes)))
 }
 
 pub fn Totals.text(self, format: Format) -> Text {
@@ -58,8 +65,10 @@ pub fn Totals.text(self, format: Format) -> Text {
     row("  with a jump-off", @jump_offs),
     row("Places", @places),
     row("  changed", @changed_places),
+    row("    by failures above the best height", @by_late_failures),
+    row("    by ties left in the order of the sheet", @by_sheet_order),
+    row("    by tie rules that differ from the old ones", @by_other_rules),
   ]
-  for cause, count in @by_cause { rows.push(row("    by {cause.words}", count)) }
   if format.cutoff.is_set() {
     rows.push(row("  moved across the cutoff", @changed_qualifications))
   }

@@ -14,11 +14,9 @@ test "totals count competitions, and each changed place once for each of its cau
     changed_competitions: 1,
     places: 6,
     changed_places: 3,
-    by_cause: Map.of_pairs([
-      (Cause.late_failures, 3),
-      (Cause.sheet_order, 2),
-      (Cause.other_rules, 0),
-    ]),
+    by_late_failures: 3,
+    by_sheet_order: 2,
+    by_other_rules: 0,
     jump_offs: 1,
   }
 }
@@ -28,7 +26,7 @@ fn by_cause(cards: Str, rules: [Rule]) -> List<Int> {
   recounted = Recount(sheet.read("Athlete,2.00,2.05,2.10,2.15,2.20\n{cards}"), Format { rules })
   var totals = Totals()
   totals.add(recounted, changes.find(recounted))
-  totals.by_cause.values()
+  [totals.by_late_failures, totals.by_sheet_order, totals.by_other_rules]
 }
 
 test "a swap that only the supplied rules made isn't counted under late failures" {
@@ -66,11 +64,9 @@ test "each total is printed on its own row, and the cutoff's only if there is on
     changed_competitions: 2,
     places: 3,
     changed_places: 4,
-    by_cause: Map.of_pairs([
-      (Cause.late_failures, 5),
-      (Cause.sheet_order, 6),
-      (Cause.other_rules, 7),
-    ]),
+    by_late_failures: 5,
+    by_sheet_order: 6,
+    by_other_rules: 7,
     jump_offs: 8,
     changed_qualifications: 9,
   }
