@@ -1,16 +1,11 @@
 // Finds the places that changed, and traces each to the rivals and the marks that changed it.
-import ./countback { Rule, Tally, is_ahead, is_level, usual_rules }
+import ./countback { Side, Tally, is_ahead, side, usual_rules }
 import ./jump_off { outlasts }
-import ./recount {
-  Recount, Standing, places_count_the_rivals, rivals_are_treated_fairly, splits_failures,
+import ./old_order {
+  check_old_places, count_ahead, has_old_places, old_places_follow_the_old_order, old_side,
+  old_tally,
 }
-
-// Where an athlete stands beside a rival.
-pub table Side | words: Str {
-  ahead        | "ahead of"
-  level        | "level with"
-  behind       | "behind"
-}
+import ./recount { Recount, Standing, places_count_the_rivals, rivals_are_treated_fairly }
 
 // Why two athletes aren't in the order that the old module put them in. There can be three causes
 // at once: one of the old module's two faults, the supplied rules, and a jump-off.
@@ -110,7 +105,7 @@ fn shifts(recount: Recount, athlete: Int) -> List<Shift> {
     invariant every shift in found { is_true_shift(shift, own, standings) }
     invariant places_lost(found)
       == standings[..rival].count(each => each.place.number < own.place.number)
-        - were_ahead(standings, athlete, rival)
+        - count_ahead(standings, athlete, rival)
     invariant if found.is_empty() {
       standings[..rival].count(each => each.place.number == own.place.number)
         <= Int(athlete < rival)
@@ -139,88 +134,9 @@ fn shifts(recount: Recount, athlete: Int) -> List<Shift> {
   found
 }
 
-fn side(own: Tally, other: Tally, rules: [Rule]) -> Side {
-  if is_level(own, other, rules) {
-    :level
-  } else if is_ahead(other, own, rules) {
-    :behind
-  } else {
-    :ahead
-  }
-}
-
 fn jump_off_side(own: Standing, other: Standing) -> Side {
   if outlasts(own.exit, other.exit) { return :ahead }
   if outlasts(other.exit, own.exit) { :behind } else { :level }
-}
-
-// The old number is the usual countback, but with every failure on the card.
-pub fn old_tally(standing: Standing) -> Tally {
-  claim result.best == standing.tally.best and result.jumps_at_best == standing.tally.jumps_at_best
-  claim if splits_failures(standing) {
-    result.failures == standing.card.marks.count(mark => mark.outcome == :failed)
-  }
-
-  Tally { ..standing.tally, failures: standing.tally.failures + standing.late_failures }
-}
-
-// The old order: the higher packed number, and then the earlier row of the sheet.
-spec fn was_ahead(standings: [Standing], a: Int, b: Int) -> Bool {
-  first = standings.get(a) else return false
-  second = standings.get(b) else return false
-  if first.tally.best != second.tally.best { return first.tally.best > second.tally.best }
-  if first.tally.jumps_at_best != second.tally.jumps_at_best {
-    return first.tally.jumps_at_best < second.tally.jumps_at_best
-  }
-
-  gap = first.tally.failures + first.late_failures - second.tally.failures - second.late_failures
-  if gap != 0 { gap < 0 } else { a < b }
-}
-
-fn old_side(standings: [Standing], athlete: Int, rival: Int) -> Side {
-  claim result == if was_ahead(standings, rival, athlete) { Side.behind } else { Side.ahead }
-
-  by_number = side(old_tally(standings[athlete]), old_tally(standings[rival]), usual_rules)
-  if by_number != :level { by_number } else if rival < athlete { :behind } else { :ahead }
-}
-
-// How many of the sheet's first athletes were ahead of this one in the old order.
-spec fn were_ahead(standings: [Standing], athlete: Int, first: Int) -> Int {
-  range_list(0, first).count(rival => was_ahead(standings, rival, athlete))
-}
-
-spec fn has_old_places(standings: [Standing]) -> Bool {
-  every at, standing in standings {
-    standing.old_place == 1 + were_ahead(standings, at, standings.size)
-  }
-}
-
-// The old places come from Python, so they can only be checked, and not proved.
-fn check_old_places(standings: [Standing]) {
-  claim has_old_places(standings)
-
-  for athlete, standing in standings {
-    if standing.old_place != expected_old_place(standings, athlete) {
-      panic("the old module's places aren't the ones that the explanations describe")
-    }
-  }
-}
-
-fn expected_old_place(standings: [Standing], athlete: Int) -> Int {
-  require 0 <= athlete < standings.size
-  claim result == 1 + were_ahead(standings, athlete, standings.size)
-
-  var place = 1
-  for rival in 0..standings.size {
-    if old_side(standings, athlete, rival) == :behind { place += 1 }
-  }
-
-  place
-}
-
-proof fn old_places_follow_the_old_order(standings: [Standing], a: Int, b: Int) {
-  require has_old_places(standings), 0 <= a < standings.size, 0 <= b < standings.size
-  claim if was_ahead(standings, a, b) { standings[a].old_place < standings[b].old_place }
 }
 
 // Failures only enter the old comparison between athletes who are level on height and on jumps at
@@ -266,7 +182,7 @@ spec fn usual_side(own: Tally, other: Tally) -> Side {
   if is_ahead(other, own, usual_rules) { :behind } else { :level }
 }
 
-// What an athlete who reads an explanation can rely on.
+// Promise: an explanation blames just what really changed the order.
 pub proof fn blame_is_fair(recount: Recount, own: Standing, shift: Shift) {
   require has_old_places(recount.standings), recount.standings.has(own)
   require is_true_shift(shift, own, recount.standings), shift.was != shift.now

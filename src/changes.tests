@@ -1,5 +1,6 @@
 import sim
 import tasks
+import ./countback { Rule }
 import ./recount { Format }
 import ./sheet
 

@@ -90,3 +90,20 @@ pub fn is_level(a: Tally, b: Tally, rules: [Rule]) -> Bool {
 
   a.best == b.best and deciding_rule(a, b, rules) is none
 }
+
+// Where an athlete stands beside a rival.
+pub table Side | words: Str {
+  ahead        | "ahead of"
+  level        | "level with"
+  behind       | "behind"
+}
+
+pub fn side(own: Tally, other: Tally, rules: [Rule]) -> Side {
+  if is_level(own, other, rules) {
+    :level
+  } else if is_ahead(other, own, rules) {
+    :behind
+  } else {
+    :ahead
+  }
+}

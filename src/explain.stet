@@ -1,8 +1,9 @@
 // Words the changed places. In each pair of numbers, the athlete's comes before the rival's.
 import ./cards { Height, Mark }
-import ./changes { Change, Shift, old_tally }
+import ./changes { Change, Shift }
 import ./countback { Rule, Tally, deciding_rule, usual_rules }
 import ./jump_off { Round }
+import ./old_order { old_tally }
 import ./recount { Format, Recount, Standing, parting_round }
 import ./report { place_text }
 
