@@ -24,10 +24,9 @@ pub data Change { athlete: Int, shifts: List<Shift> }
 
 // The old module gave everyone a place of their own, so a tie is a change even at the same number.
 fn has_changed(standing: Standing) -> Bool {
-  claim result
-    == not (standing.place.number == standing.old_place and standing.place.tie == :untied)
+  claim result == not (standing.place.number == standing.old_place and not standing.place.is_tied)
 
-  standing.place.number != standing.old_place or standing.place.tie != :untied
+  standing.place.number != standing.old_place or standing.place.is_tied
 }
 
 // The rivals who went ahead, less those who are no longer ahead.
@@ -93,7 +92,7 @@ fn shifts(recount: Recount, athlete: Int) -> List<Shift> {
   claim names_the_rivals(Change { athlete, shifts: result }, recount.standings)
   claim recount.standings[athlete].place.number
     == recount.standings[athlete].old_place + places_lost(result)
-  claim if recount.standings[athlete].place.tie != :untied { not result.is_empty() }
+  claim if recount.standings[athlete].place.is_tied { not result.is_empty() }
 
   standings = recount.standings
   rules = recount.format.rules
@@ -207,7 +206,7 @@ pub proof fn blame_is_fair(recount: Recount, own: Standing, shift: Shift) {
 
   // The jump-off is the cause exactly when it parted two athletes whom the rules left level.
   claim shift.causes.jump_off == (by_rules == :level and shift.now != :level)
-  claim if shift.causes.jump_off { own.takes_part() and other.takes_part() }
+  claim if shift.causes.jump_off { own.takes_part and other.takes_part }
 
   // The old module is blamed exactly when it had them another way than the usual rules do.
   claim (shift.causes.late_failures or shift.causes.sheet_order) == (shift.was != usual)

@@ -21,19 +21,12 @@ pub fn Cutoff.judge(self, best: Height, place: Int) -> Qualification {
 }
 
 // Nobody is left out while someone who did no better goes through.
-pub proof fn cutoffs_are_fair(
-  cutoff: Cutoff,
-  a: Tally,
-  b: Tally,
-  field: [Tally],
-  rules: [Rule],
-  shares_first: Bool,
-) {
+pub proof fn cutoffs_are_fair(cutoff: Cutoff, a: Tally, b: Tally, field: [Tally], rules: [Rule]) {
   require field.has(a), field.has(b)
   require is_ahead(a, b, rules) or is_equal(a, b, rules)
-  claim if cutoff.judge(b.best, ranking.place(b, field, rules, shares_first).number) != :out {
-    cutoff.judge(a.best, ranking.place(a, field, rules, shares_first).number) != :out
+  claim if cutoff.judge(b.best, ranking.place(b, field, rules).number) != :out {
+    cutoff.judge(a.best, ranking.place(a, field, rules).number) != :out
   }
 
-  ranking.places_follow_the_rules(a, b, field, rules, shares_first)
+  ranking.places_follow_the_rules(a, b, field, rules)
 }

@@ -126,16 +126,9 @@ test "places and qualifiers match a plain model" (
     key = sort_key(athlete, rules)
     number = 1 + (order.find(key) else panic("it was sorted"))
     needs_winner = number == 1 and not shares_first and not has_standard and top is none
-    expect recounted.standings[at].place == Place {
-      number,
-      tie: if order.count(other => other == key) == 1 {
-        :untied
-      } else if needs_winner {
-        :jump_off
-      } else {
-        :shared
-      },
-    }
+    is_tied = order.count(other => other == key) > 1
+    expect recounted.standings[at].place == Place { number, is_tied }
+    expect recounted.standings[at].is_waiting() == (is_tied and needs_winner)
 
     qualification: Qualification = if has_standard and athlete.goes_higher {
       :by_height
@@ -252,7 +245,7 @@ test "a legal jump-off matches a plain model, and so does one with a slip in it"
   rng.shuffle(edit field)
   format = Format { rules }
   before = Recount(sheet.read(sheet_of(field)), format).standings
-  tied = List.filled_by(field.size, at => at).filter(at => before[at].place.tie == :jump_off)
+  tied = List.filled_by(field.size, at => at).filter(at => before[at].is_waiting())
   var rows = sheet_of(field).lines().map(line => line.split(',').map(cell => "{cell}"))
   add_jump_off(edit rows, tied.map(at => at + 2), edit rng)
   text = rows.map(row => row.join(",")).join("\n")
@@ -279,7 +272,8 @@ test "the causes agree with how the old numbers compare once the late failures a
 ) {
   recounted = Recount(sheet.read(sheet_of(field)), Format { rules })
   erased = Recount(sheet.read(sheet_of(field, has_finishes: false)), Format { rules })
-  expect erased.standings.map(each => each.place) == recounted.standings.map(each => each.place)
+  expect erased.standings.map(each => (each.place, each.is_waiting()))
+    == recounted.standings.map(each => (each.place, each.is_waiting()))
 
   for change in changes.find(recounted) {
     for shift in change.shifts {

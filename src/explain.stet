@@ -36,7 +36,7 @@ fn change_text(change: Change, recount: Recount) -> Text {
 }
 
 fn consequence(own: Standing, format: Format) -> Str {
-  if own.place.tie == :jump_off { return ", for a jump-off" }
+  if own.is_waiting() { return ", for a jump-off" }
   if not own.crossed(format.cutoff) { return "" }
   if own.qualification == :out { ", and no longer qualifies" } else { ", and now qualifies" }
 }

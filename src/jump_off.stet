@@ -173,9 +173,11 @@ pub fn outlasts(own: Exit?, other: Exit?) -> Bool {
 // The field has the exit of everyone who took part.
 pub fn place(own: Exit?, field: [Exit?]) -> Place {
   number = 1 + field.count(rival => outlasts(rival, own))
-  if field.count(rival => rival == own) <= 1 { return Place { number, tie: :untied } }
-  Place { number, tie: if own is none { :jump_off } else { :shared } }
+  Place { number, is_tied: field.count(rival => rival == own) > 1 }
 }
+
+// Says whether an athlete who took part is still in, and isn't the only one.
+pub fn is_waiting(own: Exit?, reached: Place) -> Bool { own is none and reached.is_tied }
 
 // The highest bar that an athlete cleared, on the card or in the jump-off.
 pub fn best(name: Text, on_card: Height, rounds: [Round]) -> Height {

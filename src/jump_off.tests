@@ -69,12 +69,11 @@ test "a bar that would leave the range of heights is wrong, and doesn't crash" {
 // Returns the places of A, B, C and D, with a question mark for those who are still waiting.
 fn places(columns: Str) -> Text {
   field = exits(["A", "B", "C", "D"], rounds_of(columns.words().list()))
-  found = field.map(own => place(own, field))
-  found
-    .map(each => match each.tie {
-      :untied => "{each.number}"
-      :shared => "={each.number}"
-      :jump_off => "?{each.number}"
+  field
+    .map(own => {
+      reached = place(own, field)
+      sign = if is_waiting(own, reached) { "?" } else if reached.is_tied { "=" } else { "" }
+      "{sign}{reached.number}"
     })
     .join(" ")
 }

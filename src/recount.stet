@@ -6,7 +6,7 @@
 // - places has the promises about the outcome of both.
 // - reserves numbers those who are next in line.
 //
-// A `pub proof fn` is a promise to users. A private one is just a step in some other proof.
+// In all of them, a `pub proof fn` is a promise to users, and a private one only helps a proof.
 part recount/by_cards, recount/by_jump_off, recount/places, recount/reserves
 
 import ./cards { Card, Height, Mark }
@@ -25,13 +25,14 @@ pub data Format {
 }
 
 // A qualification round has no winner to find.
-fn Format.has_jump_off(self) -> Bool { not @shares_first and not @cutoff.is_set() }
+fn Format.allows_jump_off(self) -> Bool { not @shares_first and not @cutoff.is_set() }
 
 pub data Standing {
   card: Card,
   tally: Tally,
   late_failures: Size,  // above the best height, so only the old module counts them
   card_place: Place,    // by the tie rules, before any jump-off
+  takes_part: Bool,     // in the jump-off, whether or not any of it has been jumped
   exit: Exit?,          // from the jump-off
   place: Place,
   qualification: Qualification,
@@ -39,7 +40,8 @@ pub data Standing {
   old_place: Int,
 }
 
-pub fn Standing.takes_part(self) -> Bool { @card_place.tie == :jump_off }
+// Says whether the athlete is marked for a jump-off, or for more rounds of one.
+pub fn Standing.is_waiting(self) -> Bool { @takes_part and jump_off.is_waiting(@exit, @place) }
 
 // The athlete needs a place to qualify, and just one of the two places is good enough.
 pub spec fn has_crossed(standing: Standing, cutoff: Cutoff) -> Bool {

@@ -1,5 +1,3 @@
-import ./ranking { Tie }
-
 const round = """
   Athlete,2.20,2.25,2.28
   Ada,o,o,o
@@ -32,13 +30,6 @@ test "either cutoff works alone" {
 test "an athlete with no clearance never qualifies, even with places to spare" {
   recounted = Recount(sheet.read(round), Format { cutoff: Cutoff { top: 12 } })
   expect recounted.no_marks.map(card => card.name) == ["Fay"] and recounted.standings.size == 5
-}
-
-test "a qualification round has no jump-off" {
-  given = sheet.read(round)
-  cutoff = each(Cutoff { top: 1 }, Cutoff { standard: 2.30 })
-  expect Recount(given, Format {}).standings[0].place.tie == Tie.jump_off
-  expect Recount(given, Format { cutoff }).standings[0].place.tie == Tie.shared
 }
 
 test "old results stay with their athletes, wherever those with no clearance are on the sheet" {

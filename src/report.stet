@@ -49,7 +49,7 @@ fn heights_used(recount: Recount) -> List<Height> {
 fn cells(card: Card, heights: [Height]) -> List<Text> { heights.map(height => card.cell(height)) }
 
 pub fn place_text(place: Place) -> Text {
-  if place.tie == :untied { "{place.number}" } else { "={place.number}" }
+  if place.is_tied { "={place.number}" } else { "{place.number}" }
 }
 
 fn notes(standing: Standing, reserve: Int?) -> List<Text> {
@@ -58,9 +58,9 @@ fn notes(standing: Standing, reserve: Int?) -> List<Text> {
     :by_place => ["q"]
     :out => if reserve is some(number) {
       ["R{number}"]
-    } else if standing.place.tie == :jump_off {
+    } else if standing.is_waiting() {
       ["jump-off"]
-    } else if standing.takes_part() {
+    } else if standing.takes_part {
       ["after jump-off"]
     } else {
       []

@@ -34,7 +34,7 @@ pub fn Totals.add(edit self, recount: Recount, changes: [Change]) {
     == old @by_other_rules
       + changes.count(change => change.shifts.any(shift => shift.causes.other_rules))
   claim @jump_offs
-    == old @jump_offs + Int(any standing in recount.standings { standing.place.tie == :jump_off })
+    == old @jump_offs + Int(any standing in recount.standings { standing.is_waiting() })
 
   // Both ways count: those who now qualify, and those who no longer do.
   claim @changed_qualifications
@@ -48,7 +48,7 @@ pub fn Totals.add(edit self, recount: Recount, changes: [Change]) {
   @by_late_failures += count_blamed_on(changes, causes => causes.late_failures)
   @by_sheet_order += count_blamed_on(changes, causes => causes.sheet_order)
   @by_other_rules += count_blamed_on(changes, causes => causes.other_rules)
-  if recount.standings.any(standing => standing.place.tie == :jump_off) { @jump_offs += 1 }
+  if recount.standings.any(standing => standing.is_waiting()) { @jump_offs += 1 }
   @changed_qualifications += recount.standings.count(
     standing => standing.crossed(recount.format.cutoff)
   )

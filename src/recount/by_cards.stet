@@ -3,8 +3,8 @@ part of recount
 
 pub spec fn tallies(standings: [Standing]) -> [Tally] { standings.map(standing => standing.tally) }
 
-// The card's place and the qualification come from the tallies and the format, and from nothing
-// else.
+// The card's place, who takes part in a jump-off, and the qualification come from the tallies and
+// the format, and from nothing else.
 pub spec fn is_ranked(standing: Standing, field: [Tally], format: Format) -> Bool {
   own = standing.tally
   number = 1 + field.count(rival => is_ahead(rival, own, format.rules))
@@ -12,9 +12,8 @@ pub spec fn is_ranked(standing: Standing, field: [Tally], format: Format) -> Boo
   is_final = format.cutoff.standard is none and format.cutoff.top is none
   tally(standing.card) == own
     and standing.card_place.number == number
-    and (standing.card_place.tie != :untied) == is_tied
-    and (standing.card_place.tie == :jump_off)
-      == (is_tied and number == 1 and is_final and not format.shares_first)
+    and standing.card_place.is_tied == is_tied
+    and standing.takes_part == (is_tied and number == 1 and is_final and not format.shares_first)
     and standing.qualification == format.cutoff.judge(own.best, standing.place.number)
 }
 
@@ -62,7 +61,7 @@ fn rank(entries: [Entry], format: Format) -> List<Standing> {
     }
 
     own = field[at]
-    place = ranking.place(own, field, format.rules, not format.has_jump_off())
+    place = ranking.place(own, field, format.rules)
     proof failures_split_at(entry.card.marks, own.best)
     standings.push(Standing {
       card: entry.card,
@@ -71,6 +70,7 @@ fn rank(entries: [Entry], format: Format) -> List<Standing> {
         mark => mark.outcome == :failed and mark.height > own.best
       ),
       card_place: place,
+      takes_part: place.number == 1 and place.is_tied and format.allows_jump_off(),
       exit: none,
       place,
       qualification: format.cutoff.judge(own.best, place.number),

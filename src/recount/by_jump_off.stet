@@ -8,17 +8,17 @@ spec fn is_legal_jump_off(rounds: [Round], standings: [Standing]) -> Bool {
 }
 
 spec fn tied_names(standings: [Standing]) -> [Text] {
-  standings.filter(standing => standing.takes_part()).map(standing => standing.card.name)
+  standings.filter(standing => standing.takes_part).map(standing => standing.card.name)
 }
 
 spec fn tied_best(standings: [Standing]) -> Height? {
-  standings.filter(standing => standing.takes_part()).first()?.tally.best
+  standings.filter(standing => standing.takes_part).first()?.tally.best
 }
 
 fn check_jump_off(given: Sheet, standings: [Standing]) {
   claim succeeds == is_legal_jump_off(given.rounds, standings)
 
-  tied = standings.filter(standing => standing.takes_part())
+  tied = standings.filter(standing => standing.takes_part)
   jump_off.check_marks(given.rounds, tied.map(standing => standing.card.name)) catch e {
     entry = given.entries.first_where(each => each.card.name == e.name)
       else panic("every mark is on a card")
@@ -36,13 +36,16 @@ fn check_jump_off(given: Sheet, standings: [Standing]) {
 // Those who take part in the jump-off are placed by when they went out, and everyone else by the
 // card.
 pub spec fn is_settled(own: Standing, standings: [Standing], rounds: [Round]) -> Bool {
-  if not own.takes_part() { return own.exit is none and own.place == own.card_place }
-  is_tied = standings.count(rival => rival.takes_part() and rival.exit == own.exit) > 1
+  if not own.takes_part {
+    return own.exit is none and own.place == own.card_place and not own.is_waiting()
+  }
+
+  is_tied = standings.count(rival => rival.takes_part and rival.exit == own.exit) > 1
   own.exit == exit_of(own.card.name, rounds)
     and own.place.number
-      == 1 + standings.count(rival => rival.takes_part() and outlasts(rival.exit, own.exit))
-    and (own.place.tie != :untied) == is_tied
-    and (own.place.tie == :jump_off) == (is_tied and own.exit is none)
+      == 1 + standings.count(rival => rival.takes_part and outlasts(rival.exit, own.exit))
+    and own.place.is_tied == is_tied
+    and own.is_waiting() == (is_tied and own.exit is none)
 }
 
 spec fn differ_only_in_the_jump_off(after: [Standing], before: [Standing]) -> Bool {
@@ -61,23 +64,23 @@ fn settle(edit standings: [Standing], rounds: [Round]) {
     invariant standings.size == exits.size and every each, own in standings {
       own == Standing {
         ..(old standings)[each],
-        exit: if each < at and own.takes_part() { exits[each] } else { none },
+        exit: if each < at and own.takes_part { exits[each] } else { none },
       }
     }
 
-    if standing.takes_part() { standing.exit = exits[at] }
+    if standing.takes_part { standing.exit = exits[at] }
   }
 
-  field = standings.filter(standing => standing.takes_part()).map(standing => standing.exit)
+  field = standings.filter(standing => standing.takes_part).map(standing => standing.exit)
   spec unplaced = standings
   for at, edit standing in standings {
     invariant standings.size == unplaced.size and every each, own in standings {
       own == Standing { ..unplaced[each], place: own.place }
-        and if each < at or not own.takes_part() { is_settled(own, unplaced, rounds) }
+        and if each < at or not own.takes_part { is_settled(own, unplaced, rounds) }
     }
 
     proof exits_count_alike(unplaced, standing.exit)
-    if standing.takes_part() { standing.place = jump_off.place(standing.exit, field) }
+    if standing.takes_part { standing.place = jump_off.place(standing.exit, field) }
   }
 
   prove every own in standings { is_settled(own, standings, rounds) } by {
@@ -87,24 +90,24 @@ fn settle(edit standings: [Standing], rounds: [Round]) {
 
 // A step for `settle`.
 proof fn exits_count_alike(standings: [Standing], own: Exit?) {
-  spec field = standings.filter(standing => standing.takes_part()).map(standing => standing.exit)
+  spec field = standings.filter(standing => standing.takes_part).map(standing => standing.exit)
   claim field.count(rival => rival == own)
-    == standings.count(rival => rival.takes_part() and rival.exit == own)
+    == standings.count(rival => rival.takes_part and rival.exit == own)
   claim field.count(rival => outlasts(rival, own))
-    == standings.count(rival => rival.takes_part() and outlasts(rival.exit, own))
+    == standings.count(rival => rival.takes_part and outlasts(rival.exit, own))
 }
 
 // A step for `settle`.
 proof fn same_exits_count_alike(a: [Standing], b: [Standing], exit: Exit?) {
   require a.size == b.size
   require every at, own in a {
-    own.card_place == b[at].card_place and own.exit == b[at].exit
+    own.takes_part == b[at].takes_part and own.exit == b[at].exit
   }
 
-  claim a.count(rival => rival.takes_part() and rival.exit == exit)
-    == b.count(rival => rival.takes_part() and rival.exit == exit)
-  claim a.count(rival => rival.takes_part() and outlasts(rival.exit, exit))
-    == b.count(rival => rival.takes_part() and outlasts(rival.exit, exit))
+  claim a.count(rival => rival.takes_part and rival.exit == exit)
+    == b.count(rival => rival.takes_part and rival.exit == exit)
+  claim a.count(rival => rival.takes_part and outlasts(rival.exit, exit))
+    == b.count(rival => rival.takes_part and outlasts(rival.exit, exit))
 }
 
 // A step for `Recount.new`, which checks the jump-off before it settles it.
@@ -125,7 +128,7 @@ pub fn Recount.best(self, standing: Standing) -> Height {
 
 // For two who took part in the jump-off, returns the index of the round where the first went out.
 pub fn parting_round(a: Standing, b: Standing) -> Int? {
-  if not a.takes_part() or not b.takes_part() { return none }
+  if not a.takes_part or not b.takes_part { return none }
   first_out = if outlasts(a.exit, b.exit) { b.exit } else { a.exit }
   first_out?.round
 }
@@ -133,29 +136,32 @@ pub fn parting_round(a: Standing, b: Standing) -> Int? {
 // Promise: a jump-off only orders those who tied for first.
 pub proof fn jump_off_harms_nobody(recount: Recount, a: Standing, b: Standing) {
   require recount.standings.has(a), recount.standings.has(b)
-  claim if not a.takes_part() or recount.rounds.is_empty() { a.place == a.card_place }
-  claim if a.takes_part() and not b.takes_part() { a.place.number < b.place.number }
+  claim if not a.takes_part or recount.rounds.is_empty() {
+    a.place == a.card_place and a.is_waiting() == a.takes_part
+  }
+
+  claim if a.takes_part and not b.takes_part { a.place.number < b.place.number }
 
   spec standings = recount.standings
   spec rules = recount.format.rules
-  if a.takes_part() {
+  if a.takes_part {
     the_tied_take_part(recount, a)
     prove if recount.rounds.is_empty() { a.place == a.card_place } by {
       prove every rival in standings { rival.exit is none }
-      prove standings.count(rival => rival.takes_part() and rival.exit == a.exit)
+      prove standings.count(rival => rival.takes_part and rival.exit == a.exit)
         == tallies(standings).count(rival => is_equal(rival, a.tally, rules))
     }
 
-    prove a.place.number <= standings.count(rival => rival.takes_part())
-    if not b.takes_part() {
+    prove a.place.number <= standings.count(rival => rival.takes_part)
+    if not b.takes_part {
       prove b.place.number == 1 + standings.count(rival => is_ahead(rival.tally, b.tally, rules))
       prove every rival in standings {
-        not rival.takes_part() or is_ahead(rival.tally, b.tally, rules)
+        not rival.takes_part or is_ahead(rival.tally, b.tally, rules)
       } by {
         card_places_follow_the_rules(recount, rival, b)
       }
 
-      prove standings.count(rival => rival.takes_part())
+      prove standings.count(rival => rival.takes_part)
         <= standings.count(rival => is_ahead(rival.tally, b.tally, rules))
     }
   }
@@ -164,9 +170,9 @@ pub proof fn jump_off_harms_nobody(recount: Recount, a: Standing, b: Standing) {
 // A step for `jump_off_harms_nobody`. Those who take part are just those who are equal with any one
 // of them.
 proof fn the_tied_take_part(recount: Recount, own: Standing) {
-  require recount.standings.has(own), own.takes_part()
+  require recount.standings.has(own), own.takes_part
   claim every rival in recount.standings {
-    rival.takes_part() == is_equal(rival.tally, own.tally, recount.format.rules)
+    rival.takes_part == is_equal(rival.tally, own.tally, recount.format.rules)
   } by {
     card_places_follow_the_rules(recount, rival, own)
   }
@@ -174,7 +180,7 @@ proof fn the_tied_take_part(recount: Recount, own: Standing) {
 
 // Promise: two who took part in a jump-off are placed as their marks in it say.
 pub proof fn jump_off_follows_the_marks(recount: Recount, a: Standing, b: Standing) {
-  require recount.standings.has(a), recount.standings.has(b), a.takes_part(), b.takes_part()
+  require recount.standings.has(a), recount.standings.has(b), a.takes_part, b.takes_part
   require a.place.number <= b.place.number
 
   // In the round that an explanation quotes, the better place has the better mark, and a shared

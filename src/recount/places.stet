@@ -15,9 +15,9 @@ pub proof fn rivals_are_treated_fairly(recount: Recount, a: Standing, b: Standin
   claim (a.place.number < b.place.number)
     == (is_ahead(a.tally, b.tally, rules) or (are_equal and outlasts(a.exit, b.exit)))
   claim (a.place.number == b.place.number) == (are_equal and a.exit == b.exit)
-  claim if are_equal and a.exit != b.exit { a.takes_part() and b.takes_part() }
+  claim if are_equal and a.exit != b.exit { a.takes_part and b.takes_part }
   claim if a.place.number == b.place.number {
-    a.place == b.place and a.qualification == b.qualification
+    a.place == b.place and a.is_waiting() == b.is_waiting() and a.qualification == b.qualification
   }
 
   claim if a.place.number < b.place.number and a.qualification == :out { b.qualification == :out }
@@ -25,7 +25,7 @@ pub proof fn rivals_are_treated_fairly(recount: Recount, a: Standing, b: Standin
   card_places_follow_the_rules(recount, a, b)
   jump_off_harms_nobody(recount, a, b)
   jump_off_harms_nobody(recount, b, a)
-  if a.takes_part() and b.takes_part() {
+  if a.takes_part and b.takes_part {
     lasting_longer_places_better(recount, a, b)
     lasting_longer_places_better(recount, b, a)
   }
@@ -38,14 +38,16 @@ proof fn card_places_follow_the_rules(recount: Recount, a: Standing, b: Standing
   spec rules = recount.format.rules
   claim (a.card_place.number < b.card_place.number) == is_ahead(a.tally, b.tally, rules)
   claim (a.card_place.number == b.card_place.number) == is_equal(a.tally, b.tally, rules)
-  claim if a.card_place.number == b.card_place.number { a.card_place == b.card_place }
+  claim if a.card_place.number == b.card_place.number {
+    a.card_place == b.card_place and a.takes_part == b.takes_part
+  }
 
-  ranking.places_follow_the_rules(a.tally, b.tally, tallies(recount.standings), rules, false)
+  ranking.places_follow_the_rules(a.tally, b.tally, tallies(recount.standings), rules)
 }
 
 // A step for `rivals_are_treated_fairly`.
 proof fn lasting_longer_places_better(recount: Recount, a: Standing, b: Standing) {
-  require recount.standings.has(a), recount.standings.has(b), a.takes_part(), b.takes_part()
+  require recount.standings.has(a), recount.standings.has(b), a.takes_part, b.takes_part
   claim if outlasts(a.exit, b.exit) { a.place.number < b.place.number }
   claim if a.exit == b.exit { a.place == b.place }
 }
@@ -56,16 +58,16 @@ pub proof fn places_count_the_rivals(recount: Recount, own: Standing) {
   require recount.standings.has(own)
   claim own.place.number
     == 1 + recount.standings.count(rival => rival.place.number < own.place.number)
-  claim (own.place.tie != :untied)
+  claim own.place.is_tied
     == (recount.standings.count(rival => rival.place.number == own.place.number) > 1)
 
   spec rules = recount.format.rules
-  if own.takes_part() {
+  if own.takes_part {
     prove every rival in recount.standings {
       (rival.place.number < own.place.number)
-          == (rival.takes_part() and outlasts(rival.exit, own.exit))
+          == (rival.takes_part and outlasts(rival.exit, own.exit))
         and (rival.place.number == own.place.number)
-          == (rival.takes_part() and rival.exit == own.exit)
+          == (rival.takes_part and rival.exit == own.exit)
     } by {
       rivals_are_treated_fairly(recount, rival, own)
       card_places_follow_the_rules(recount, rival, own)
@@ -107,7 +109,9 @@ pub proof fn late_marks_change_nothing(a: Recount, b: Recount) {
   require a.rounds.is_empty()
     or every at, own in a.standings { own.card.name == b.standings[at].card.name }
   claim every at, own in a.standings {
-    own.place == b.standings[at].place and own.qualification == b.standings[at].qualification
+    own.place == b.standings[at].place
+      and own.is_waiting() == b.standings[at].is_waiting()
+      and own.qualification == b.standings[at].qualification
   }
 
   // The tallies are the same, and they're all that the ranking sees.
