@@ -2,7 +2,6 @@
 import ./cards { Height, Mark }
 import ./changes { Change, Shift }
 import ./countback { Rule, Tally, deciding_rule, usual_rules }
-import ./jump_off { Round }
 import ./old_order { old_tally }
 import ./recount { Format, Recount, Standing, parting_round }
 import ./report { place_text }
@@ -85,11 +84,9 @@ fn new_reason(own: Standing, other: Standing, recount: Recount) -> Text {
   at = parting_round(own, other)
     else return rules_reason(own.tally, other.tally, recount.format.rules)
   round = recount.rounds[at]
-  "{attempt(own, round)} against {attempt(other, round)} in round {at + 1} of the jump-off, at {round.bar}."
-}
-
-fn attempt(standing: Standing, round: Round) -> Str {
-  round.marks.get(standing.card.name)?.symbol else "no jump"
+  mine = round.cell(own.card.name) else "no jump"
+  theirs = round.cell(other.card.name) else "no jump"
+  "{mine} against {theirs} in round {at + 1} of the jump-off, at {round.bar}."
 }
 
 fn rules_reason(own: Tally, other: Tally, rules: [Rule]) -> Text {

@@ -11,7 +11,8 @@ pub table Attempt | symbol: Str {
 // The marks are listed by the athlete's name, in the order of the sheet. A blank cell has none.
 pub data Round { bar: Height, marks: Map<Text, Attempt> }
 
-pub fn Round.cell(self, name: Str) -> Text { @marks.get(name)?.symbol else "" }
+// Returns none for a blank cell.
+pub fn Round.cell(self, name: Str) -> Str? { @marks.get(name)?.symbol }
 
 fn Round.has_clearance(self) -> Bool { @marks.any((_, mark) => mark == :cleared) }
 

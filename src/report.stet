@@ -28,9 +28,9 @@ pub fn results(recount: Recount) -> Text {
       "{recount.best(standing)}",
     ]
     row += cells(standing.card, heights)
-    row += recount.rounds.map(round => round.cell(standing.card.name))
+    row += recount.rounds.map(round => round.cell(standing.card.name) else "")
     row += ["{standing.old_place}", "{standing.old_score}"]
-    row += notes(standing, recount.reserve(standing))
+    if note(standing, recount.reserve(standing)) is some(text) { row.push(text) }
     rows.push(row)
   }
 
@@ -52,18 +52,14 @@ pub fn place_text(place: Place) -> Text {
   if place.is_tied { "={place.number}" } else { "{place.number}" }
 }
 
-fn notes(standing: Standing, reserve: Int?) -> List<Text> {
+// Returns what ends an athlete's row. Only a final has a jump-off, and only a qualification round
+// has the other marks.
+fn note(standing: Standing, reserve: Int?) -> Text? {
+  if standing.is_waiting() { return "jump-off" }
+  if standing.takes_part { return "after jump-off" }
   match standing.qualification {
-    :by_height => ["Q"]
-    :by_place => ["q"]
-    :out => if reserve is some(number) {
-      ["R{number}"]
-    } else if standing.is_waiting() {
-      ["jump-off"]
-    } else if standing.takes_part {
-      ["after jump-off"]
-    } else {
-      []
-    }
+    :by_height => "Q"
+    :by_place => "q"
+    :out => "R{try reserve}"
   }
 }
