@@ -122,5 +122,6 @@ pub proof fn late_marks_change_nothing(a: Recount, b: Recount) {
 
   prove tallies(a.standings) == tallies(b.standings)
   prove every at, own in a.standings { own.card_place == b.standings[at].card_place }
+  prove every at, own in a.standings { own.takes_part == b.standings[at].takes_part }
   prove every at, own in a.standings { own.exit == b.standings[at].exit }
 }

@@ -74,6 +74,7 @@ pub proof fn reserves_change_nothing(a: Recount, b: Recount, entries: [Entry]) {
   prove every at, own in a.standings { own.card == b.standings[at].card }
   prove tallies(a.standings) == tallies(b.standings)
   prove every at, own in a.standings { own.card_place == b.standings[at].card_place }
+  prove every at, own in a.standings { own.takes_part == b.standings[at].takes_part }
   prove every at, own in a.standings { own.exit == b.standings[at].exit }
   prove every at, own in a.standings { own.place == b.standings[at].place }
 }
