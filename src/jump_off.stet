@@ -222,8 +222,10 @@ pub proof fn clearances_are_matched(rounds: [Round], tied: [Text], rival: Text, 
   } by {
     rivals_both_jump(rounds, tied, rival, own, at)
 
-    // Whoever clears is still in after that round, and so the rival is too.
+    // Whoever clears is still in after that round.
     exit_is_first(own, rounds, at)
+
+    // So the rival, who lasts as long, is still in too.
     exit_is_first(rival, rounds, at)
   }
 }
