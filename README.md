@@ -1,52 +1,75 @@
 # High Jump Places Recounted
 
-Recounts a high jump's places from its attempt cards, and explains each place that differs from the
-one given by the organizers' older Python module, legacy/highjump.py. That module packs a result
-into one number that includes every failure, even those above the athlete's best height, and it never
-shares a place. It still reads the cards and supplies the old places, in a sandbox. The new ranking
-is in Stet.
+This program works out a high jump's places from the athletes' attempt cards. The organizers used to
+do that with an older Python module, which counted failures that shouldn't have mattered, and never
+let two athletes share a place. The program shows each new place beside the old one, and explains
+every difference from the cards.
 
-## Running it
-Build it with `stet build`, which needs Python 3.11 or later and a C compiler. That writes tmp/main,
-and the folder tmp/main.foreign that has to stay beside it.
+## A first recount
+This sheet is [examples/small.csv](examples/small.csv). It has a row for each athlete's card, and a
+column for each height. An `o` is a clearance, an `x` is a failure, and an `r` is a retirement.
 
-    tmp/main recount examples/final.csv
-    tmp/main recount examples/final.csv --ties at-best,failures,jumps
-    tmp/main recount examples/final.csv --standard 2.35 --top 3
-    tmp/main recount examples/final.csv --top 2 --reserves 3
-    tmp/main recount examples/jump-off.csv
-    tmp/main generate --seed 2 | tmp/main recount -
-    tmp/main compare --count 5
-    tmp/main compare --count 1000 --top 8 --totals-only
+    Athlete,2.20,2.25,2.29
+    Ada,o,o,xxx
+    Bea,xo,o,r
+    Cy,o,xxx
 
-`generate` makes up a valid competition, such as [examples/seed1.csv](examples/seed1.csv).
-`compare` recounts many, shows each one in which a place changed, and adds up the changes by cause.
-The first command above prints [examples/final.txt](examples/final.txt): the results, and then
-explanations like this one, in which the athlete's number comes before the rival's.
+Build the program, which needs Python 3.11 or later and a C compiler, and then recount the sheet:
 
-    Chen Wei, 2.32: from 4 to 3
-      Was behind, now ahead of: Dario Conti
-        Old: 4 against 2 in failures on the whole card.
-             Of those, 3 (xxx at 2.35) against 0 were above 2.32, and shouldn't have mattered.
-        New: 1 against 2 in failures up to the best height.
+    stet build
+    tmp/main recount examples/small.csv
+
+The second command prints the results, and then an explanation of each place that changed:
+
+    Ties: fewest jumps at the best height, then fewest failures up to the best height.
+
+    Place  Athlete  Best  2.20  2.25  2.29  Old place  Old number
+        1  Ada      2.25  o     o     xxx   2          22589996
+        2  Bea      2.25  xo    o     r     1          22589998
+        3  Cy       2.20  o     xxx         3          22089996
+
+    Ada, 2.25: from 2 to 1
+      Was behind, now ahead of: Bea
+        Old: 3 against 1 in failures on the whole card.
+             Of those, 3 (xxx at 2.29) against 0 were above 2.25, and shouldn't have mattered.
+        New: 0 against 1 in failures up to the best height.
+
+    Bea, 2.25: from 1 to 2
+      Was ahead of, now behind: Ada
+        Old: 1 against 3 in failures on the whole card.
+             Of those, 0 against 3 (xxx at 2.29) were above 2.25, and shouldn't have mattered.
+        New: 1 against 0 in failures up to the best height.
+
+Ada and Bea both cleared 2.25 at the first try, but Bea had failed once on the way, so Ada wins. The
+old module also counted Ada's three failures at 2.29, and so it put Bea first. In each pair of numbers
+in an explanation, the athlete's comes before the rival's.
+
+- **Old place** is the place that the old module, legacy/highjump.py, gives the athlete.
+- **Old number** is the one number that the old module packs a result into. The larger number gets the
+  better old place, and equal numbers stay in the order of the sheet. Ada's 22589996 is made of 225
+  for her best height in centimetres, 8 for 9 less her one jump at that height, and 9996 for 9999 less
+  all three failures on her card.
 
 Everyone who jumps until they're out has exactly three failures above their best. So the old number
 only goes wrong beside an athlete who retired or stopped early.
 
-The exit code is 1 for a rejected sheet, 2 for a wrong option or a file that can't be read, and 101
-if the output can't be written. An option that's given more than once is wrong, even with the same
-value, so all the tie rules go in one `--ties`.
+The build also writes the folder tmp/main.foreign, which has to stay beside tmp/main.
 
 ## The sheet
 A sheet is CSV in UTF-8, with rising heights in metres across the top, and a row for each athlete.
 The first column holds the names. Its heading can't be a height, or end in a digit, a point and one or
 two digits, leaving aside invisible characters and spaces at its end. So `Athlete 2.20` is rejected,
 and `Group 2` is allowed.
+
 The marks are `o` cleared, `x` failed, `-` passed and `r` retired. A blank cell is a skipped height.
+Here Emil fails once at 2.32, passes, and has his last two failures at 2.35:
 
     Athlete,2.20,2.25,2.29,2.32,2.35
     Dario Conti,xo,xo,o,o,r
     Emil Novak,o,xo,o,x-,xx
+
+A card is rejected if it continues after three consecutive failures or a retirement, or goes back to a
+height that was already cleared or passed.
 
 A card's row is rejected if it has no comma outside quotes, so an athlete with no marks is written
 `Dee,`. Spaces, tabs and invisible characters before a row's opening quote are ignored, such as the
@@ -73,9 +96,18 @@ These mistakes can't be caught:
   an athlete's Best.
 
 ## Ties and cutoffs
+The higher clearance always gets the better place. At the same height, the first tie rule that tells
+two athletes apart decides. If none does, they share a place, such as `=5`, unless they're marked for a
+jump-off. You can try the options on [examples/final.csv](examples/final.csv), which gives
+[examples/final.txt](examples/final.txt) without them.
+
+    tmp/main recount examples/final.csv --ties at-best,failures,jumps
+    tmp/main recount examples/final.csv --standard 2.35 --top 3
+    tmp/main recount examples/final.csv --top 2 --reserves 3
+
 | Option | What it does |
 |-|-|
-| `--ties RULE,...` | The tie rules, in order, or `none`. The default is `at-best,failures`. Fewer is better in each: `at-best` counts jumps at the best height, and `failures` and `jumps` count up to and including it. |
+| `--ties RULE,...` | It names the tie rules in order, or is `none`. The default is `at-best,failures`. Fewer is better in each: `at-best` counts jumps at the best height, and `failures` and `jumps` count up to and including it. |
 | `--share-first` | Athletes who tie for first share it. Otherwise they're marked for a jump-off. |
 | `--standard METRES` | Everyone who clears this height or more qualifies (Q). |
 | `--top N` | Everyone else placed N or better qualifies too (q), so a tie for the last place all goes through. |
@@ -86,8 +118,8 @@ with no clearance (NM) has no place, and is never a qualifier or a reserve.
 
 Reserves who share a place share a number, so two who are R1 leave no R2, and the officials have to
 choose between them. A tie for the last number is all marked, so there can be more than N, and the
-heading says "ties included". The command above with `--reserves 3` marks four: R1, R2, R3 and R3. A
-reserve hasn't qualified, so the explanations and the totals read as they do without the option.
+heading says "ties included". The last command above marks four: R1, R2, R3 and R3. A reserve hasn't
+qualified, so the explanations and the totals read as they do without the option.
 
 ## A jump-off
 Any rounds come after the last height, in the order jumped, each in a column headed like `JO 1.91`.
@@ -122,40 +154,62 @@ ignored. This is [examples/jump-off.csv](examples/jump-off.csv), and part of wha
   the marks end with several still in, they stay `=1` and marked `jump-off`. Everyone else who took
   part is marked `after jump-off`.
 
-A jump-off that breaks these rules rejects the sheet. Best includes the heights cleared in it, but
-the tie rules and the old module never see its jumps.
+A jump-off that breaks these rules rejects the sheet. Best includes every height cleared in it, even
+by an athlete who was left alone, but the tie rules and the old module never see its jumps.
 
-## How sure it is
-The proofs start after Python has read the sheet, and stop before anything is put into words. They
-don't rule out a crash. Below, a "card" leaves out any jump-off, and "late failures" are those above
-the card's best height.
+## Comparing on made-up competitions
+`generate` makes up a valid competition, such as [examples/seed1.csv](examples/seed1.csv), and
+`recount -` reads a sheet from standard input. `compare` makes up many competitions and recounts them.
+It shows each one in which a place changed, and adds up the changes by cause.
 
-**Proved, of the sheet:**
+    tmp/main generate --seed 2 | tmp/main recount -
+    tmp/main compare --count 5
+    tmp/main compare --count 1000 --top 8 --totals-only
+
+## Exit codes and limits
+The exit code is 1 for a rejected sheet, 2 for a wrong option or a file that can't be read, and 101
+if the output can't be written. An option that's given more than once is wrong, even with the same
+value, so all the tie rules go in one `--ties`.
+
+Time, memory and output grow with the square of the field. 10,000 generated athletes take about four
+seconds and 330 MB. The worst case is one large tie: 5,000 equals take five seconds and 1.2 GB, and
+2,000 who go out of a jump-off one at a time take about as much.
+
+## What is proved
+A proof covers every input, where a test only tries some. The proofs here start after Python has read
+the sheet, and stop before anything is put into words. They don't rule out a crash. They take these
+things as given: which names count as the same or as empty, which characters the library calls
+controls, which marks are jumps, which count each tie rule names, and which total each cause goes under.
+
+Below, a "card" leaves out any jump-off, and "late failures" are those above the card's best height.
+
+### The sheet
 - A card is rejected exactly when it continues after three consecutive failures or a retirement, or
   goes back to a height that's over.
 - A sheet that Python can read is rejected exactly when it has such a card, a repeated or empty
   name, a control character in a name, or a jump-off with a wrong bar or a wrong or missing mark.
-  Then `recount` prints no results, and exits with 1. Which names count as the same, or as empty, is
-  only tested.
+  Then `recount` prints no results, and exits with 1.
 - Otherwise every athlete is in the recount once, with their own card. Those who cleared a height
   keep their own old number and old place.
 - Every card that the generator makes is legal, before it's written as CSV.
 
-**Proved, of the places:**
+### The places
 - Nothing above the best height on a card affects anyone's place or qualification.
 - The card with the higher clearance gets the better place. At the same height, the first tie rule
-  that tells two athletes apart decides. A place is one more than the number of athletes ahead.
+  that tells two athletes apart decides.
+- A place is one more than the number of athletes ahead.
 - Two athletes have the same place exactly when they're equal under every rule, and no jump-off has
   parted them.
-- Equals take part in a jump-off exactly when they tie for first in a final, and first place isn't
-  shared. They stay marked for it while they're in and someone else is too.
-- A jump-off changes nobody else's place, and everyone who takes part stays ahead of everyone else.
-- Of two who take part, whoever goes out later places better. In the round where the first of them
-  went out, the better placed has the better mark, and two who share a place have the same mark.
-- The better placed of those two never has a lower Best. That Best includes the heights cleared in
-  the jump-off is only tested.
 
-**Proved, of the cutoffs:**
+### A jump-off
+- Equals take part exactly when they tie for first in a final, and first place isn't shared. They stay
+  marked for the jump-off while they're in and someone else is too.
+- It changes nobody else's place, and everyone who takes part stays ahead of everyone else.
+- Of two who take part, whoever goes out later places better, and never has the lower Best.
+- In the round where the first of those two went out, the better placed has the better mark. If they
+  share a place, they have the same mark.
+
+### The cutoffs
 - Q goes to just those who cleared the standard, and q to just the others placed in the top N.
   Nobody is left out while an athlete who did no better goes through.
 - A reserve has a place, is never a qualifier, and is behind every qualifier.
@@ -164,39 +218,42 @@ the card's best height.
   only if nobody with a place is left.
 - Asking for reserves changes nobody's place, and nobody's Q or q.
 
-**Proved, of the changes:**
+### The changed places
 - Every changed place is found once, and no other is.
-- An athlete's rivals are just those whose order with them changed, each once, and rightly given as
-  ahead, level or behind, before and after. There's always a rival, their cards all have the athlete's
-  best height, and they account for the whole move.
-- Each change of order is given a cause, or several:
-  - the old module, exactly when its order differs from that of the default tie rules. The cause is
-    then late failures if they changed how the two old numbers compare, and otherwise the sheet's order;
-  - the supplied tie rules, exactly when their order differs from that of the default ones;
-  - the jump-off, exactly when it parted two whom the tie rules left level.
-
-  The totals count these causes, apart from the jump-off. Which reasons an explanation gives after
-  "Old:" and "New:", and so whether it quotes the jump-off, is only tested.
+- The rivals found for a changed place are just those whose order with the athlete changed, each once.
+  The athlete is rightly found to be ahead of, level with or behind each, before and after.
+- There's always a rival, the rivals' cards all have the athlete's best height, and the rivals account
+  for the whole move.
 - An athlete's late failures, and all their failures, are counted rightly from their own card. The
   heights picked for quoting are just those with a late failure.
-- Adding a competition raises each total by just what that competition holds. A move across the
-  cutoff counts in either direction.
 
-The proofs take as given which marks are jumps, which count each tie rule names, which total each
-cause goes under, and the library's view of which characters are controls.
+### The causes and the totals
+- Each change of order between two athletes is given at least one cause.
+- The old module is blamed exactly when its order differs from that of the default tie rules. The cause
+  is then late failures if they changed how the two old numbers compare, and otherwise the sheet's order.
+- The supplied tie rules are blamed exactly when their order differs from that of the default ones.
+- The jump-off is the cause exactly when it parted two whom the tie rules left level.
+- Adding a competition raises each total by just what that competition holds. The totals count every
+  cause but the jump-off, and a move across the cutoff counts in either direction.
 
-**Checked on every run:** the old module's places are the ones that the cards give by the old rules,
-which the proofs about changed places rely on, and `compare` can read back each sheet that it
-generates. The program stops if either is false.
+## What is checked on every run
+These two aren't proved, so the program checks them, and stops if either is false.
+- The old module's places are the ones that the cards give by the old rules. The proofs about changed
+  places rely on this.
+- `compare` can read back each sheet that it generates.
 
-**Only tested:**
-- The Python code. It reads the sheet, with its first row and a jump-off's headings and cells, and
-  works out the old numbers. So ignoring what comes before a quote is only tested, and so is rejecting
-  a row with no comma or a names' heading that ends like a height.
-- Reading the options, and refusing one that's repeated.
-- Which competitions `compare` adds up, and that generated cards are finished.
-- All that's printed. That includes the line that a rejection gives, the reserves' marks, which number
-  goes where in an explanation, and that reserves leave the explanations and the totals alone.
+## What is only tested
+- **Reading the sheet.** Python reads the first row, the marks, and a jump-off's headings and cells, and
+  it works out the old numbers. It also ignores what comes before a quote, and rejects a row with no
+  comma or a names' heading that ends like a height. None of that is proved.
+- **Comparing names.** Which names count as the same, or as empty, is only tested.
+- **Reading the options.** That includes refusing one that's repeated.
+- **Best after a jump-off.** It's only tested that Best includes the heights cleared there.
+- **Made-up competitions.** It's only tested that `compare` adds up the right ones, and that their cards
+  are finished.
+- **All that's printed.** That includes the line that a rejection gives, the reserves' marks, and that
+  reserves leave the explanations and the totals alone. In an explanation, it includes which number goes
+  where, which reasons follow "Old:" and "New:", and so whether the jump-off is quoted.
 
 The tests compare the whole output of `recount` and `compare` with a plain model, src/plain.tests,
 which works from the sheet's letters alone. They do so for random jump-offs too, legal or not, and for
@@ -205,6 +262,16 @@ numbers for the same cards with the late failures erased. Names are tested on ra
 athletes, retyped with other case, accents, apostrophes, spaces and invisible characters. Other random
 sheets have stray characters before their quotes, or commas left out.
 
-Time, memory and output grow with the square of the field. 10,000 generated athletes take about four
-seconds and 330 MB. The worst case is one large tie: 5,000 equals take five seconds and 1.2 GB, and
-2,000 who go out of a jump-off one at a time take about as much.
+## Finding your way in the code
+A recount goes through these files in src/, in this order.
+1. main.stet reads the options and the file.
+2. sheet.stet checks the cards. It has sheet_reader.py read them first, in a sandbox. That calls the old
+   module, through old_module.py, for the cards' marks and the old numbers and places.
+3. recount.stet and its parts in recount/ give the new places. They use the rules in countback.stet,
+   ranking.stet, jump_off.stet and cutoff.stet.
+4. changes.stet finds the changed places and their causes, once old_order.stet has checked the old ones.
+5. report.stet and explain.stet put it all into words.
+
+A module's tests are beside it, and sheet/ has more for the sheet. Those in commands/ run the whole
+program, and so do the shell scripts in test/. `stet prove` checks the proofs, and
+`stet test --scripts` runs all the tests.
